@@ -1,0 +1,24 @@
+# Notes
+
+## Open questions about the spec
+- **Do successes count while a prerequisite isn't independent yet?** The spec says "with the
+  prerequisites already independent". We take the safer reading: they don't, and they aren't saved
+  up for later.
+- **May a school ask for a single success?** The school sets the number, but the spec says
+  "repeated" successes, so a number below 2 is refused.
+- **Does "a prompted attempt never counts" also excuse its mistakes?** We say no. It never counts
+  toward independence, but a failure or a critical fault costs the same with help as without.
+- **What makes two entries the same observation?** We say the same maneuver at the same time. An id
+  would let an entry that's typed again under a new id count twice.
+
+## Rules that must always hold
+1. Nobody is called independent at a maneuver without the school's number of successes at it, which
+   between them cover every condition that it requires.
+2. Nobody is independent at a maneuver, or earns anything toward it, unless they're already
+   independent at all that it builds on.
+3. An attempt with help never counts.
+4. An observation that's entered twice counts once.
+5. A critical fault takes independence away from its maneuver and from all that build on it,
+   directly or through others, and changes nothing else.
+6. Nothing from before a critical fault helps to earn back what it set back.
+7. A learner who has met the requirements is independent, and stays so until a critical fault.
