@@ -1,0 +1,106 @@
+// A school's maneuvers: what each one builds on, and what it takes to become independent at it.
+
+// The spec asks for repeated successes, so a single one is never enough.
+pub type SuccessCount = Int where it >= 2
+
+// A maneuver's position in `Curriculum.maneuvers`.
+pub type ManeuverId = Size
+
+pub data Maneuver {
+  name: Text,
+  successes_needed: SuccessCount,
+  conditions: List<Text>,
+  prerequisites: List<ManeuverId>,
+}
+
+pub type Curriculum {
+  pub readonly conditions: Set<Text>,
+  pub readonly maneuvers: List<Maneuver> = [],
+  ids: Map<Text, ManeuverId> = Map(),
+}
+  // A maneuver comes after all that it builds on, so none can build on itself.
+  claim every id, maneuver in @maneuvers {
+    every prerequisite in maneuver.prerequisites { prerequisite < id }
+  }
+  claim every name, id in @ids { id < @maneuvers.size and @maneuvers[id].name == name }
+  claim every id, maneuver in @maneuvers { @ids.get(maneuver.name) == id }
+
+pub type Problem =
+  | defined_twice(Text)
+  | too_few_successes(Int)
+  | unknown_maneuver(Text)
+  | unknown_condition(Text)
+
+pub Problem is Shown {
+  fn text(self) -> LogLine {
+    match self {
+      :defined_twice(name) => "the maneuver {name} is defined twice"
+      :too_few_successes(count) => "a maneuver needs at least 2 successes, not {count}"
+      :unknown_maneuver(name) => "the curriculum has no maneuver called {name}"
+      :unknown_condition(name) => "the curriculum has no condition called {name}"
+    }
+  }
+}
+
+// `conditions` are all that the school tells apart. Any other is refused as a misspelling.
+pub fn Curriculum.new(conditions: [Str]) -> Curriculum {
+  Curriculum { conditions: Set.of(conditions.map(condition => copy condition)) }
+}
+
+// Adds a maneuver. Those that it builds on have to be added first.
+pub fn Curriculum.add(
+  edit self,
+  name: Str,
+  successes: Int,
+  builds_on: [Text] = [],
+  seen_in: [Text] = [],
+) {
+  if @ids.has(name) { fail Problem.defined_twice(name) }
+  successes_needed = SuccessCount.of(successes) else fail Problem.too_few_successes(successes)
+  @check_conditions(seen_in)
+
+  var prerequisites = List<ManeuverId>()
+  for prerequisite in builds_on { prerequisites.push_unique(@id_of(prerequisite)) }
+
+  var conditions = List<Text>()
+  for condition in seen_in { conditions.push_unique(condition) }
+
+  @ids[name] = @maneuvers.size
+  @maneuvers.push(Maneuver { name, successes_needed, conditions, prerequisites })
+}
+
+pub fn Curriculum.id_of(self, name: Str) -> ManeuverId {
+  claim succeeds == @maneuvers.any(maneuver => maneuver.name == name)
+  claim if succeeds { result < @maneuvers.size and @maneuvers[result].name == name }
+
+  @ids.get(name) else fail Problem.unknown_maneuver(name)
+}
+
+pub fn Curriculum.check_conditions(self, conditions: [Text]) {
+  for condition in conditions {
+    if not @conditions.has(condition) { fail Problem.unknown_condition(condition) }
+  }
+}
+
+// Whether `id` is `root`, or builds on it directly or through others.
+pub spec fn rests_on(maneuvers: [Maneuver], id: Int, root: Int) -> Bool {
+  decreases id
+
+  if not 0 <= id < maneuvers.size { return false }
+  id == root
+    or any next in maneuvers[id].prerequisites { next < id and rests_on(maneuvers, next, root) }
+}
+
+// Says for each maneuver whether it's `root`, or builds on it directly or through others.
+pub fn Curriculum.resting_on(self, root: ManeuverId) -> List<Bool> {
+  claim result.size == @maneuvers.size
+  claim every id in 0..result.size { result[id] == rests_on(@maneuvers, id, root) }
+
+  // Prerequisites come first, so one pass finds the indirect ones too.
+  var is_resting = List<Bool>()
+  for id, maneuver in @maneuvers {
+    is_resting.push(id == root or maneuver.prerequisites.any(next => is_resting[next]))
+  }
+
+  is_resting
+}
