@@ -1,0 +1,38 @@
+// One learner's progress through a curriculum. This is the library's main module.
+import ./attempt { Attempt }
+import ./curriculum { Curriculum, ManeuverId }
+import ./skill { Effect, Skill }
+
+pub type Learner {
+  pub readonly curriculum: Curriculum,
+  pub readonly skills: List<Skill>,  // One for each maneuver, by its id.
+}
+  claim @skills.size == @curriculum.maneuvers.size
+
+pub fn Learner.new(take curriculum: Curriculum) -> Learner {
+  Learner { skills: List.filled(curriculum.maneuvers.size, Skill {}), curriculum }
+}
+
+pub fn Learner.skill(self, maneuver: Str) -> Skill { @skills[@curriculum.id_of(maneuver)] }
+
+// The maneuver's direct prerequisites that aren't independent yet.
+pub fn Learner.waiting_for(self, id: ManeuverId) -> List<ManeuverId> {
+  @curriculum.maneuvers[id].prerequisites.filter(other => @skills[other].stage != :independent)
+}
+
+// Notes that the maneuver was explained or shown. An attempt at it introduces it too.
+pub fn Learner.introduce(edit self, maneuver: Str) {
+  @skills[@curriculum.id_of(maneuver)].introduce()
+}
+
+// Records an attempt, and says what it did.
+pub fn Learner.record(edit self, attempt: Attempt) -> Effect {
+  id = @curriculum.id_of(attempt.maneuver)
+  @curriculum.check_conditions(attempt.conditions)
+
+  is_ready = @waiting_for(id).is_empty()
+  match attempt.outcome {
+    :success => @skills[id].succeed(@curriculum.maneuvers[id], attempt, is_ready)
+    :failure => @skills[id].stumble()
+  }
+}

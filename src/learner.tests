@@ -1,0 +1,111 @@
+import ./attempt { Help, Outcome }
+import ./skill { Stage }
+
+fn new_learner() -> Learner {
+  var school = Curriculum.new(["dark", "traffic", "rain"])
+  school.add("clutch", 2)
+  school.add("mirrors", 2)
+  school.add("hill-start", 2, builds_on: ["clutch"])
+  school.add("junction", 2, builds_on: ["clutch", "mirrors"])
+  school.add("roundabout", 2, builds_on: ["junction"])
+  school.add("steering", 3, seen_in: ["dark", "traffic"])
+  Learner.new(school)
+}
+
+fn minute(count: Int) -> Moment { Moment.epoch() + 1m * count }
+
+fn seen(
+  at: Int,
+  maneuver: Str,
+  outcome: Outcome = :success,
+  help: Help = :unaided,
+  conditions: [Text] = [],
+) -> Attempt {
+  Attempt { at: minute(at), maneuver, outcome, help, conditions }
+}
+
+fn Learner.stage(self, maneuver: Str) -> Stage { @skill(maneuver).stage }
+
+fn Learner.earn(edit self, maneuver: Str, from: Int) {
+  expect @record(seen(from, maneuver)) == :counted
+  expect @record(seen(from + 1, maneuver)) == :earned
+}
+
+test "a maneuver goes from introduced through practicing to independent" {
+  var learner = new_learner()
+  expect learner.stage("clutch") == :not_introduced
+  learner.introduce("clutch")
+  expect learner.stage("clutch") == :introduced
+  expect learner.record(seen(1, "clutch")) == :counted
+  expect learner.stage("clutch") == :practicing
+  expect learner.record(seen(2, "clutch")) == :earned
+  learner.introduce("clutch")
+  expect learner.stage("clutch") == :independent
+}
+
+test "a success with help never counts" {
+  var learner = new_learner()
+  help = each(Help.prompted, Help.assisted)
+  for at in 0..5 {
+    expect learner.record(seen(at, "clutch", help: help)) == :helped
+  }
+
+  expect learner.skill("clutch") == Skill { stage: :practicing }
+}
+
+test "the successes that count have to cover the conditions between them" {
+  var learner = new_learner()
+  for at in 0..4 {
+    expect learner.record(seen(at, "steering", conditions: ["traffic", "rain"])) == :counted
+  }
+
+  expect learner.record(seen(4, "steering", help: :prompted, conditions: ["dark"])) == :helped
+  expect learner.record(seen(5, "steering", conditions: ["dark"])) == :earned
+}
+
+test "covering the conditions doesn't replace the number of successes" {
+  var learner = new_learner()
+  expect learner.record(seen(1, "steering", conditions: ["dark", "traffic"])) == :counted
+  learner.earn("steering", from: 2)
+}
+
+test "successes only count once every prerequisite is independent" {
+  var learner = new_learner()
+  learner.earn("clutch", from: 0)
+  for at in 2..6 { expect learner.record(seen(at, "junction")) == :too_early }
+  learner.earn("mirrors", from: 6)
+  expect learner.skill("junction") == Skill { stage: :practicing }
+  learner.earn("junction", from: 8)
+}
+
+test "a failure cancels the latest success and its conditions, with or without help" {
+  var learner = new_learner()
+  help = each(Help.all)
+  expect learner.record(seen(0, "steering", :failure, help)) == :nothing_to_cancel
+  expect learner.record(seen(1, "steering", conditions: ["traffic"])) == :counted
+  expect learner.record(seen(2, "steering", conditions: ["dark"])) == :counted
+  expect learner.record(seen(3, "steering", :failure, help)) == :canceled(minute(2))
+  for at in 4..7 { expect learner.record(seen(at, "steering")) == :counted }
+  expect learner.record(seen(7, "steering", conditions: ["dark"])) == :earned
+}
+
+test "an ordinary failure doesn't take independence away" {
+  var learner = new_learner()
+  learner.earn("clutch", from: 0)
+  before = learner.skills
+  for at in 2..6 {
+    expect learner.record(seen(at, "clutch", :failure)) == :still_independent
+  }
+
+  expect learner.skills == before
+}
+
+test "an unknown maneuver or condition is refused" {
+  var learner = new_learner()
+  expect learner.introduce("drift") fails curriculum.Problem.unknown_maneuver("drift")
+  expect learner.record(seen(1, "drift")) fails curriculum.Problem.unknown_maneuver("drift")
+  expect learner.record(seen(1, "clutch", conditions: [
+    "fog",
+  ])) fails curriculum.Problem.unknown_condition("fog")
+  expect learner.skills == new_learner().skills
+}

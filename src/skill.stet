@@ -1,0 +1,56 @@
+// Where a learner stands at one maneuver, and how an attempt at it changes that.
+import ./attempt { Attempt }
+import ./curriculum { Maneuver }
+
+pub type Stage = not_introduced | introduced | practicing | independent
+
+pub data Skill {
+  stage: Stage = :not_introduced,
+  evidence: List<Attempt> = [],  // The successes that count, oldest first.
+}
+
+// What an attempt did to the learner's standing.
+pub type Effect =
+  | counted            // A success, which now counts.
+  | earned             // A success that made the maneuver independent.
+  | helped             // A success with help, which doesn't count.
+  | too_early          // A success before the prerequisites were independent, which doesn't count.
+  | canceled(Moment)   // A failure, which canceled the success at that time.
+  | nothing_to_cancel  // A failure while no success counted.
+  | still_independent  // A success or a failure at a maneuver that was already independent.
+
+// The maneuver's conditions that no counted success was seen in.
+pub fn Skill.missing_conditions(self, maneuver: Maneuver) -> List<Text> {
+  maneuver.conditions.filter(condition => {
+    not @evidence.any(success => success.conditions.has(condition))
+  })
+}
+
+fn Skill.has_enough_evidence(self, maneuver: Maneuver) -> Bool {
+  @evidence.size >= maneuver.successes_needed and @missing_conditions(maneuver).is_empty()
+}
+
+pub fn Skill.introduce(edit self) {
+  if @stage == :not_introduced { @stage = :introduced }
+}
+
+// `is_ready` says whether all that the maneuver builds on is independent.
+pub fn Skill.succeed(edit self, maneuver: Maneuver, attempt: Attempt, is_ready: Bool) -> Effect {
+  if @stage == :independent { return :still_independent }
+  @stage = :practicing
+  if attempt.help != :unaided { return :helped }
+  if not is_ready { return :too_early }
+
+  @evidence.push(attempt)
+  if not @has_enough_evidence(maneuver) { return :counted }
+  @stage = :independent
+  :earned
+}
+
+// An ordinary failure cancels the latest success that counts, until independence is earned.
+pub fn Skill.stumble(edit self) -> Effect {
+  if @stage == :independent { return :still_independent }
+  @stage = :practicing
+  success = @evidence.pop() else return :nothing_to_cancel
+  :canceled(success.at)
+}
