@@ -3,7 +3,8 @@
 // `prompted` is help by word or gesture, and `assisted` is help with the controls.
 pub type Help = unaided | prompted | assisted
 
-pub type Outcome = success | failure
+// `critical` is a dangerous mistake, and `failure` is any other.
+pub type Outcome = success | failure | critical
 
 pub data Attempt {
   at: Moment,

@@ -34,5 +34,25 @@ pub fn Learner.record(edit self, attempt: Attempt) -> Effect {
   match attempt.outcome {
     :success => @skills[id].succeed(@curriculum.maneuvers[id], attempt, is_ready)
     :failure => @skills[id].stumble()
+    :critical => :demoted(demote(edit @skills, @curriculum, id, attempt))
   }
+}
+
+// Sets back `root` and all that builds on it, and returns the names of the others that it cost.
+fn demote(
+  edit skills: [Skill],
+  curriculum: Curriculum,
+  root: ManeuverId,
+  fault: Attempt,
+) -> List<Text> {
+  var names = List<Text>()
+  for id, is_resting in curriculum.resting_on(root) {
+    if id == root {
+      skills[id].start_over(fault)
+    } else if is_resting and skills[id].lose_support(fault) {
+      names.push(curriculum.maneuvers[id].name)
+    }
+  }
+
+  names
 }

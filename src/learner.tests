@@ -109,3 +109,63 @@ test "an unknown maneuver or condition is refused" {
   ])) fails curriculum.Problem.unknown_condition("fog")
   expect learner.skills == new_learner().skills
 }
+
+// A learner who is independent at all but steering, by minute 10.
+fn advanced_learner() -> Learner {
+  var learner = new_learner()
+  for at, name in ["clutch", "mirrors", "hill-start", "junction", "roundabout"] {
+    learner.earn(name, from: at * 2)
+  }
+
+  expect learner.record(seen(10, "steering")) == :counted
+  learner
+}
+
+test "a critical fault demotes its maneuver and all that build on it, and nothing else" {
+  var learner = advanced_learner()
+  fault = seen(11, "mirrors", :critical, each(Help.all))
+  expect learner.record(fault) == :demoted(["junction", "roundabout"])
+  expect learner.skill("mirrors") == Skill { stage: :introduced, setback: fault }
+  for name in ["junction", "roundabout"] {
+    expect learner.skill(name) == Skill { stage: :practicing, setback: fault }
+  }
+
+  for name in ["clutch", "hill-start", "steering"] {
+    expect learner.skill(name) == advanced_learner().skill(name)
+  }
+}
+
+test "a critical fault leaves its maneuver's prerequisites alone" {
+  var learner = advanced_learner()
+  expect learner.record(seen(11, "junction", :critical)) == :demoted(["roundabout"])
+  expect learner.stage("clutch") == :independent and learner.stage("mirrors") == :independent
+}
+
+test "each demoted maneuver has to be earned back, in order and with fresh successes" {
+  var learner = advanced_learner()
+  _ = learner.record(seen(11, "mirrors", :critical))
+  expect learner.record(seen(12, "junction")) == :too_early
+  learner.earn("mirrors", from: 13)
+  expect learner.stage("junction") == :practicing
+  expect learner.record(seen(15, "roundabout")) == :too_early
+  learner.earn("junction", from: 16)
+  learner.earn("roundabout", from: 18)
+  expect learner.skills.all(skill => skill.setback is none)
+}
+
+test "a critical fault wipes out successes that hadn't led to independence yet" {
+  var learner = new_learner()
+  learner.earn("clutch", from: 0)
+  expect learner.record(seen(2, "hill-start")) == :counted
+  expect learner.record(seen(3, "clutch", :critical)) == :demoted(["hill-start"])
+  learner.earn("clutch", from: 4)
+  learner.earn("hill-start", from: 6)
+}
+
+test "a critical fault doesn't move a maneuver that hasn't been tried up to practicing" {
+  var learner = new_learner()
+  learner.introduce("junction")
+  expect learner.record(seen(1, "clutch", :critical)) == :demoted([])
+  expect learner.skill("junction") == Skill { stage: :introduced }
+  expect learner.skill("roundabout") == Skill { stage: :not_introduced }
+}

@@ -7,17 +7,19 @@ pub type Stage = not_introduced | introduced | practicing | independent
 pub data Skill {
   stage: Stage = :not_introduced,
   evidence: List<Attempt> = [],  // The successes that count, oldest first.
+  setback: Attempt? = none,      // The critical fault that it has yet to recover from.
 }
 
 // What an attempt did to the learner's standing.
 pub type Effect =
-  | counted            // A success, which now counts.
-  | earned             // A success that made the maneuver independent.
-  | helped             // A success with help, which doesn't count.
-  | too_early          // A success before the prerequisites were independent, which doesn't count.
-  | canceled(Moment)   // A failure, which canceled the success at that time.
+  | counted  // A success, which now counts.
+  | earned  // A success that made the maneuver independent.
+  | helped  // A success with help, which doesn't count.
+  | too_early  // A success before the prerequisites were independent, which doesn't count.
+  | canceled(Moment)  // A failure, which canceled the success at that time.
   | nothing_to_cancel  // A failure while no success counted.
   | still_independent  // A success or a failure at a maneuver that was already independent.
+  | demoted(List<Text>)  // A critical fault, and the other maneuvers that lost successes to it.
 
 // The maneuver's conditions that no counted success was seen in.
 pub fn Skill.missing_conditions(self, maneuver: Maneuver) -> List<Text> {
@@ -44,6 +46,7 @@ pub fn Skill.succeed(edit self, maneuver: Maneuver, attempt: Attempt, is_ready: 
   @evidence.push(attempt)
   if not @has_enough_evidence(maneuver) { return :counted }
   @stage = :independent
+  @setback = none
   :earned
 }
 
@@ -53,4 +56,17 @@ pub fn Skill.stumble(edit self) -> Effect {
   @stage = :practicing
   success = @evidence.pop() else return :nothing_to_cancel
   :canceled(success.at)
+}
+
+// A critical fault at this very maneuver means that it has to be learned again from the start.
+pub fn Skill.start_over(edit self, fault: Attempt) {
+  self = Skill { stage: :introduced, setback: fault }
+}
+
+// A critical fault at something that this maneuver builds on costs it its successes, and with them
+// its independence. Returns false if it had none to lose.
+pub fn Skill.lose_support(edit self, fault: Attempt) -> Bool {
+  if @evidence.is_empty() { return false }
+  self = Skill { stage: :practicing, setback: fault }
+  true
 }
