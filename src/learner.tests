@@ -169,3 +169,56 @@ test "a critical fault doesn't move a maneuver that hasn't been tried up to prac
   expect learner.skill("junction") == Skill { stage: :introduced }
   expect learner.skill("roundabout") == Skill { stage: :not_introduced }
 }
+
+test "an observation that's entered twice counts once, however its conditions are listed" {
+  var learner = new_learner()
+  expect learner.record(seen(1, "clutch", conditions: ["dark", "rain"])) == :counted
+  before = learner.skills
+  expect learner.record(seen(1, "clutch", conditions: ["dark", "rain"])) == :repeated
+  expect learner.record(seen(1, "clutch", conditions: ["rain", "dark", "rain"])) == :repeated
+  expect learner.skills == before
+}
+
+test "entering old successes again doesn't earn a demoted maneuver back" {
+  var learner = new_learner()
+  learner.earn("clutch", from: 0)
+  _ = learner.record(seen(2, "clutch", :critical))
+  for at in 0..2 { expect learner.record(seen(at, "clutch")) == :repeated }
+  expect learner.stage("clutch") == :introduced
+}
+
+test "a failure or a critical fault that's entered twice costs once" {
+  var learner = new_learner()
+  mistake = seen(0, "clutch", each(Outcome.failure, Outcome.critical))
+  _ = learner.record(mistake)
+  expect learner.record(seen(1, "clutch")) == :counted
+  expect learner.record(mistake) == :repeated
+  expect learner.record(seen(2, "clutch")) == :earned
+}
+
+test "two entries that disagree about one observation are refused" {
+  var learner = new_learner()
+  _ = learner.record(seen(1, "clutch", conditions: ["dark"]))
+  other = each(
+    seen(1, "clutch", :critical, conditions: ["dark"]),
+    seen(1, "clutch", help: :prompted, conditions: ["dark"]),
+    seen(1, "clutch", conditions: ["dark", "rain"]),
+    seen(1, "clutch"),
+  )
+  before = learner
+  expect learner.record(other) fails Refusal.contradicts_earlier_entry
+  expect learner.skills == before.skills and learner.history == before.history
+}
+
+test "a success from before a critical fault can't be entered after it" {
+  var learner = new_learner()
+  _ = learner.record(seen(5, "clutch", :critical))
+  expect learner.record(seen(4, "clutch")) fails Refusal.out_of_order
+  expect learner.history.size == 1
+}
+
+test "different maneuvers can be seen at the same time" {
+  var learner = new_learner()
+  expect learner.record(seen(1, "clutch")) == :counted
+  expect learner.record(seen(1, "mirrors")) == :counted
+}

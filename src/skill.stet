@@ -20,6 +20,7 @@ pub type Effect =
   | nothing_to_cancel  // A failure while no success counted.
   | still_independent  // A success or a failure at a maneuver that was already independent.
   | demoted(List<Text>)  // A critical fault, and the other maneuvers that lost successes to it.
+  | repeated  // An observation that was already recorded, which changes nothing.
 
 // The maneuver's conditions that no counted success was seen in.
 pub fn Skill.missing_conditions(self, maneuver: Maneuver) -> List<Text> {
