@@ -1,0 +1,57 @@
+import ./curriculum { Maneuver }
+
+fn complaint(text: Str) -> Text {
+  _ = read(text) catch bad { return "{bad.number}: {bad.message.unquoted()}" }
+  "accepted"
+}
+
+test "maneuvers keep their order, except that prerequisites come first" {
+  school = read("""
+    maneuver clutch
+      successes 2
+    maneuver roundabout  # builds on one that comes later
+      builds-on junction
+      seen-in dark, rain
+      builds-on clutch
+      successes 4
+    maneuver junction
+      successes 3
+    maneuver parking
+      successes 2
+    conditions dark rain
+    """)
+  expect school.maneuvers.map(m => m.name) == ["clutch", "junction", "roundabout", "parking"]
+  expect school.maneuvers[2] == Maneuver {
+    name: "roundabout",
+    successes_needed: 4,
+    conditions: ["dark", "rain"],
+    prerequisites: [1, 0],
+  }
+}
+
+test "a line that can't be read is named" {
+  expect complaint("successes 2") == "1: expected conditions or maneuver, and then a name"
+  expect complaint("\nmaneuver hill start") == "2: a maneuver's name is one word, as in hill-start"
+  expect complaint("maneuver a\nsuccesses two") == "2: expected a number of successes, not two"
+  expect complaint("maneuver a\nsuccesses 2\nsuccesses 3")
+    == "3: the maneuver a already has its successes"
+  expect complaint("maneuver a\n{each("needs 2", "builds-on", "successes 2 3")}")
+    == "2: expected successes and a number, or builds-on or seen-in and names"
+}
+
+test "a maneuver that makes no sense is named" {
+  expect complaint("maneuver a") == "1: the maneuver a has no line for its successes"
+  expect complaint("maneuver a\nsuccesses 1") == "1: a maneuver needs at least 2 successes, not 1"
+  expect complaint("maneuver a\nsuccesses 2\nmaneuver a\nsuccesses 2")
+    == "3: the maneuver a is defined twice"
+  expect complaint("maneuver a\nsuccesses 2\nbuilds-on b")
+    == "1: the curriculum has no maneuver called b"
+  expect complaint("maneuver a\nsuccesses 2\nseen-in fog")
+    == "1: the curriculum has no condition called fog"
+}
+
+test "a circle of prerequisites is shown" {
+  expect complaint("maneuver a\nbuilds-on a") == `1: the maneuver a builds on itself: "a -> a"`
+  expect complaint("maneuver a\nbuilds-on b\nmaneuver b\nbuilds-on c\nmaneuver c\nbuilds-on b")
+    == `3: the maneuver b builds on itself: "b -> c -> b"`
+}
