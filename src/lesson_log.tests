@@ -1,0 +1,73 @@
+fn school() -> Curriculum {
+  var school = Curriculum.new(["dark", "rain"])
+  school.add("clutch", 2)
+  school.add("mirrors", 2)
+  school
+}
+
+fn complaint(log: Str) -> Text {
+  _ = replay(school(), log) catch BadLine(bad) { return "{bad.number}: {bad.message.unquoted()}" }
+  "accepted"
+}
+
+test "each line is recorded, and its effect is kept" {
+  replayed = replay(school(), """
+    # First lesson
+    2027-01-04 09:00 mirrors introduced
+    2027-01-04 09:10 clutch failure assisted
+    2027-01-04 09:20 clutch success prompted
+    2027-01-04 09:30 clutch success unaided dark, rain  # smooth
+    2027-01-04 09:30:00 clutch success unaided rain dark
+    2027-01-04 09:30:40 clutch success unaided
+    2027-01-05 08:00 clutch critical unaided
+    """)
+  expect replayed.steps.map(step => (step.line, step.effect)) == [
+    (3, :nothing_to_cancel),
+    (4, :helped),
+    (5, :counted),
+    (6, :repeated),
+    (7, :earned),
+    (8, :demoted([])),
+  ]
+  expect replayed.steps[2].attempt == Attempt {
+    at: time.parse("2027-01-04T09:30:00Z") else panic("that's a time"),
+    maneuver: "clutch",
+    outcome: :success,
+    help: :unaided,
+    conditions: ["dark", "rain"],
+  }
+
+  expect replayed.learner.skill("mirrors").stage == :introduced
+}
+
+test "a line that can't be read is named" {
+  expect complaint("\n2027-01-04 clutch success")
+    == "2: expected a date, a time, a maneuver and what happened"
+  expect complaint("2027-02-30 09:00 clutch introduced")
+    == "1: expected a date such as 2027-01-04, not 2027-02-30"
+  expect complaint("2027-01-04 25:00 clutch introduced")
+    == "1: expected a time such as 09:30 or 09:30:15, not 25:00"
+  expect complaint("2027-01-04 09:00 clutch introduced critical")
+    == "1: expected nothing after introduced"
+  expect complaint("2027-01-04 09:00 clutch crash unaided")
+    == "1: expected introduced, success, failure or critical, not crash"
+}
+
+test "an attempt has to say what help was given" {
+  expect complaint("2027-01-04 09:00 clutch success")
+    == "1: expected unaided, prompted or assisted at the end"
+  expect complaint("2027-01-04 09:00 clutch success dark")
+    == "1: expected unaided, prompted or assisted, not dark"
+  expect complaint("2027-01-04 09:00 clutch success unaided prompted")
+    == "1: the curriculum has no condition called prompted"
+}
+
+test "a line that the learner's record refuses is named" {
+  first = "2027-01-04 09:00 clutch success unaided\n"
+  expect complaint("2027-01-04 09:00 cluch {each("introduced", "critical unaided")}")
+    == "1: the curriculum has no maneuver called cluch"
+  expect complaint(first + "2027-01-04 09:00 clutch critical unaided")
+    == "2: an earlier entry says something else about this maneuver at this time"
+  expect complaint(first + "2026-01-04 09:10 clutch critical unaided")
+    == "2: this attempt happened before one that's already recorded"
+}
