@@ -33,6 +33,16 @@ pub fn Learner.new(take curriculum: Curriculum) -> Learner {
 
 pub fn Learner.skill(self, maneuver: Str) -> Skill { @skills[@curriculum.id_of(maneuver)] }
 
+// The names of the maneuvers that the learner can do without help.
+pub fn Learner.independent_maneuvers(self) -> List<Text> {
+  var names = List<Text>()
+  for id, skill in @skills {
+    if skill.stage == :independent { names.push(@curriculum.maneuvers[id].name) }
+  }
+
+  names
+}
+
 // The maneuver's direct prerequisites that aren't independent yet.
 pub fn Learner.waiting_for(self, id: ManeuverId) -> List<ManeuverId> {
   @curriculum.maneuvers[id].prerequisites.filter(other => @skills[other].stage != :independent)

@@ -1,0 +1,104 @@
+// Explains a replayed log to an instructor.
+import printf
+import time
+import ./curriculum { ManeuverId }
+import ./learner { Learner }
+import ./lesson_log { Replay, Step }
+import ./skill { Skill, Stage }
+
+// Says what the learner can do without help, and then where each maneuver stands and why.
+pub fn standings(replay: Replay) -> Text {
+  learner = replay.learner
+  steps_by_maneuver = replay.steps.group_by(step => step.attempt.maneuver)
+  independent = learner.independent_maneuvers()
+  summary = if independent.is_empty() { "nothing yet" } else { independent.join(", ") }
+
+  var lines: List<Text> = ["Can do without help: {summary}"]
+  for id, maneuver in learner.curriculum.maneuvers {
+    skill = learner.skills[id]
+    steps = steps_by_maneuver.get(maneuver.name) else []
+    lines.push("")
+    lines.push("{maneuver.name}: {stage_name(skill.stage)}")
+    reasons = if skill.stage == :independent { earned(skill, steps) } else { needs(learner, id) }
+    for reason in reasons + left_out(skill, steps) { lines.push("  {reason}") }
+  }
+
+  printable(lines)
+}
+
+table stage_name(stage: Stage) -> Str {
+  :not_introduced => "not introduced"
+  :introduced     => "introduced"
+  :practicing     => "practicing"
+  :independent    => "independent"
+}
+
+fn earned(skill: Skill, steps: [Step]) -> List<Text> {
+  last = skill.evidence.last() else panic("independence takes successes")
+  var lines: List<Text> = ["Earned on {when(last.at)}, with {skill.evidence.size} successes"]
+
+  // These cost nothing, but an instructor would want to know of them.
+  failures = steps.count(step => {
+    step.effect == :still_independent
+      and step.attempt.outcome == :failure
+      and step.attempt.at > last.at
+  })
+
+  if failures > 0 { lines.push("Ordinary failures since then: {failures}") }
+  lines
+}
+
+fn needs(learner: Learner, id: ManeuverId) -> List<Text> {
+  maneuvers = learner.curriculum.maneuvers
+  skill = learner.skills[id]
+  needed = maneuvers[id].successes_needed
+  var lines = List<Text>()
+  if skill.setback is some(fault) {
+    lines.push("Set back by the critical fault in {fault.maneuver} on {when(fault.at)}")
+  }
+
+  waiting_for = learner.waiting_for(id).map(other => maneuvers[other].name)
+  if not waiting_for.is_empty() { lines.push("Waiting for: {waiting_for.join(", ")}") }
+
+  lines.push("Successes that count: {skill.evidence.size} (needs {needed})")
+  missing = skill.missing_conditions(maneuvers[id])
+  if not missing.is_empty() { lines.push("Still to be seen in: {missing.join(", ")}") }
+  lines
+}
+
+// Accounts for the successes and entries that the instructor might have expected to count.
+fn left_out(skill: Skill, steps: [Step]) -> List<Text> {
+  once_counted = steps.count(step => step.effect is :counted | :earned)
+  canceled = steps.count(step => step.effect is :canceled(_))
+  reasons = [
+    (steps.count(step => step.effect == :helped), "with help"),
+    (steps.count(step => step.effect == :too_early), "ahead of a prerequisite"),
+    (canceled, "canceled by a failure"),
+    (once_counted - canceled - skill.evidence.size, "lost to a critical fault"),
+  ]
+    .filter(((count, _)) => count > 0)
+    .map(((count, reason)) => "{count} {reason}")
+
+  var lines = List<Text>()
+  if not reasons.is_empty() {
+    lines.push("Successes that don't count: {reasons.join(", ")}")
+  }
+
+  repeats = steps.filter(step => step.effect == :repeated).map(step => "line {step.line}")
+  if not repeats.is_empty() {
+    lines.push("Ignored as already entered: {repeats.join(", ")}")
+  }
+
+  lines
+}
+
+// Writes a time as the log does, with seconds only if it has any.
+fn when(moment: Moment) -> Text {
+  clock = "{time.time_of_day(moment)}"
+  "{time.date(moment)} {clock.trim_suffix(":00")}"
+}
+
+// The names come from a file, and mustn't be able to control the terminal.
+fn printable(lines: [Text]) -> Text {
+  lines.map(line => printf.replace_control_chars(line) + "\n").join("")
+}

@@ -1,0 +1,74 @@
+import ./curriculum_file
+
+const school = """
+  conditions dark rain
+  maneuver clutch
+    successes 2
+  maneuver hill-start
+    successes 2
+    builds-on clutch
+    seen-in dark rain
+  """
+
+fn replayed(log: Str) -> Replay { lesson_log.replay(curriculum_file.read(school), log) }
+
+test "an empty log shows all that's needed" {
+  expect standings(replayed("")) == """
+    Can do without help: nothing yet
+
+    clutch: not introduced
+      Successes that count: 0 (needs 2)
+
+    hill-start: not introduced
+      Waiting for: clutch
+      Successes that count: 0 (needs 2)
+      Still to be seen in: dark, rain
+
+    """
+}
+
+const eventful_log = """
+  2027-01-04 09:00 clutch failure unaided
+  2027-01-04 09:01 clutch success prompted
+  2027-01-04 09:02 hill-start success unaided dark
+  2027-01-04 09:03 clutch success unaided
+  2027-01-04 09:04 clutch success unaided
+  2027-01-04 09:05 clutch failure unaided
+  2027-01-04 09:06 hill-start success unaided rain
+  2027-01-04 09:07 clutch critical assisted
+  2027-01-04 09:03 clutch success unaided
+  2027-01-05 18:00 clutch success unaided
+  2027-01-05 18:00:30 clutch success unaided
+  2027-01-05 18:02 hill-start success unaided dark
+  2027-01-05 18:03 hill-start success unaided rain dark
+  2027-01-05 18:04 hill-start critical unaided
+  2027-01-05 18:05 hill-start success unaided dark
+  2027-01-05 18:06 hill-start success unaided dark
+  2027-01-05 18:07 hill-start success unaided dark
+  2027-01-05 18:08 hill-start failure unaided
+  2027-01-05 18:09 clutch failure unaided
+  """
+
+test "each standing is explained, with the successes that don't count" {
+  expect standings(replayed(eventful_log)) == """
+    Can do without help: clutch
+
+    clutch: independent
+      Earned on 2027-01-05 18:00:30, with 2 successes
+      Ordinary failures since then: 1
+      Successes that don't count: 1 with help, 2 lost to a critical fault
+      Ignored as already entered: line 9
+
+    hill-start: practicing
+      Set back by the critical fault in hill-start on 2027-01-05 18:04
+      Successes that count: 2 (needs 2)
+      Still to be seen in: rain
+      Successes that don't count: 1 ahead of a prerequisite, 1 canceled by a failure, 3 lost to a critical fault
+
+    """
+}
+
+test "a name can't control the terminal" {
+  odd = lesson_log.replay(curriculum_file.read("maneuver a\u{1b}[2J\nsuccesses 2"), "")
+  expect standings(odd).contains("a\u{fffd}[2J: not introduced")
+}
