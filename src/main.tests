@@ -1,0 +1,81 @@
+// These tests run the real main on a simulated machine.
+import server/scenarios { CommandResult, run_command, start_command, write_file }
+
+const school: [u8] = embed "../examples/school.txt"
+const lessons: [u8] = embed "../examples/lessons.txt"
+
+fn with_tool(scene: fn()) {
+  scenarios.run(main, autostart: false, () => {
+    write_file("school", school)
+    write_file("lessons", lessons)
+    scene()
+  })
+}
+
+test "the example's report" with scenarios {
+  expected = """
+    Can do without help: moving-off, hill-start
+
+    moving-off: independent
+      Earned on 2027-01-02 09:20, with 2 successes
+      Successes that don't count: 1 with help
+
+    mirrors: practicing
+      Set back by the critical fault in mirrors on 2027-01-05 10:00
+      Successes that count: 1 (needs 2)
+      Successes that don't count: 2 lost to a critical fault
+
+    hill-start: independent
+      Earned on 2027-01-03 16:10, with 2 successes
+      Ignored as already entered: line 12
+
+    junction: practicing
+      Set back by the critical fault in mirrors on 2027-01-05 10:00
+      Waiting for: mirrors
+      Successes that count: 0 (needs 3)
+      Still to be seen in: traffic
+      Successes that don't count: 1 ahead of a prerequisite, 3 lost to a critical fault
+
+    roundabout: practicing
+      Set back by the critical fault in mirrors on 2027-01-05 10:00
+      Waiting for: junction
+      Successes that count: 0 (needs 2)
+      Still to be seen in: traffic, dark
+      Successes that don't count: 2 lost to a critical fault
+
+    """
+  with_tool(() => {
+    expect run_command("school lessons") == CommandResult { stdout: expected }
+  })
+}
+
+test "a mistake in either file is named, and no standing is printed" with scenarios {
+  with_tool(() => {
+    write_file("typo", concat([lessons, "2027-01-05 10:30 hillstart critical unaided\n"]))
+    expect run_command("school typo") == CommandResult {
+      exit_code: 1,
+      stderr: "skills: typo, line 23: the curriculum has no maneuver called hillstart\n",
+    }
+
+    expect run_command("lessons school") == CommandResult {
+      exit_code: 1,
+      stderr: "skills: lessons, line 3: expected conditions or maneuver, and then a name\n",
+    }
+  })
+}
+
+test "a file that can't be read, or a wrong command line, exits with 2" with scenarios {
+  with_tool(() => {
+    expect run_command("school x")
+      == CommandResult { exit_code: 2, stderr: "skills: \"x\": no such file or folder\n" }
+    expect run_command("school").exit_code == 2
+  })
+}
+
+test "a report that can't be written exits with 3" with scenarios {
+  with_tool(() => {
+    process = start_command("school lessons")
+    process.close_output()
+    expect process.wait_for_exit(1m) == 3
+  })
+}
