@@ -8,6 +8,7 @@ import ./report
 
 // Replays a learner's lesson log, and explains where each maneuver stands.
 data Options {
+  history: Bool,         // first list what each attempt did
   curriculum: cli.File,  // the school's maneuvers
   log: cli.File,         // one learner's lessons
 }
@@ -25,7 +26,8 @@ fn explain(options: Options) -> Text {
     fail BadFile { file: options.log, line }
   }
 
-  report.standings(replay)
+  standings = report.standings(replay)
+  if options.history { "{report.history(replay)}\n{standings}" } else { standings }
 }
 
 fn main() -> u8 {

@@ -49,6 +49,16 @@ test "the example's report" with scenarios {
   })
 }
 
+test "--history lists the attempts ahead of the same report" with scenarios {
+  with_tool(() => {
+    output = run_command("--history school lessons").stdout
+    expect output.starts_with(
+      "line 4   2027-01-02 09:05  moving-off  failure   no success to cancel\n"
+    )
+    expect output.ends_with("\n\n{run_command("school lessons").stdout}")
+  })
+}
+
 test "a mistake in either file is named, and no standing is printed" with scenarios {
   with_tool(() => {
     write_file("typo", concat([lessons, "2027-01-05 10:30 hillstart critical unaided\n"]))

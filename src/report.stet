@@ -1,10 +1,11 @@
 // Explains a replayed log to an instructor.
 import printf
 import time
+import unicode
 import ./curriculum { ManeuverId }
 import ./learner { Learner }
 import ./lesson_log { Replay, Step }
-import ./skill { Skill, Stage }
+import ./skill { Effect, Skill, Stage }
 
 // Says what the learner can do without help, and then where each maneuver stands and why.
 pub fn standings(replay: Replay) -> Text {
@@ -90,6 +91,38 @@ fn left_out(skill: Skill, steps: [Step]) -> List<Text> {
   }
 
   lines
+}
+
+// Lists the attempts, and what each one did.
+pub fn history(replay: Replay) -> Text {
+  rows = replay.steps.map(step => {
+    attempt = step.attempt
+    row: List<Text> = [
+      "line {step.line}",
+      when(attempt.at),
+      attempt.maneuver,
+      attempt.outcome.name,
+      effect_text(step.effect),
+    ]
+    row
+  })
+
+  unicode.format_table(rows, [])
+}
+
+fn effect_text(effect: Effect) -> Text {
+  match effect {
+    :counted => "counts"
+    :earned => "counts, and earns independence"
+    :helped => "doesn't count: help was given"
+    :too_early => "doesn't count: a prerequisite isn't independent"
+    :canceled(at) => "cancels the success on {when(at)}"
+    :nothing_to_cancel => "no success to cancel"
+    :still_independent => "still independent"
+    :demoted(others) if others.is_empty() => "starts over"
+    :demoted(others) => "starts over, and sets back {others.join(", ")}"
+    :repeated => "ignored: already entered"
+  }
 }
 
 // Writes a time as the log does, with seconds only if it has any.

@@ -72,3 +72,28 @@ test "a name can't control the terminal" {
   odd = lesson_log.replay(curriculum_file.read("maneuver a\u{1b}[2J\nsuccesses 2"), "")
   expect standings(odd).contains("a\u{fffd}[2J: not introduced")
 }
+
+test "the history says what each attempt did" {
+  expect history(replayed(eventful_log)) == """
+    line 1   2027-01-04 09:00     clutch      failure   no success to cancel
+    line 2   2027-01-04 09:01     clutch      success   doesn't count: help was given
+    line 3   2027-01-04 09:02     hill-start  success   doesn't count: a prerequisite isn't independent
+    line 4   2027-01-04 09:03     clutch      success   counts
+    line 5   2027-01-04 09:04     clutch      success   counts, and earns independence
+    line 6   2027-01-04 09:05     clutch      failure   still independent
+    line 7   2027-01-04 09:06     hill-start  success   counts
+    line 8   2027-01-04 09:07     clutch      critical  starts over, and sets back hill-start
+    line 9   2027-01-04 09:03     clutch      success   ignored: already entered
+    line 10  2027-01-05 18:00     clutch      success   counts
+    line 11  2027-01-05 18:00:30  clutch      success   counts, and earns independence
+    line 12  2027-01-05 18:02     hill-start  success   counts
+    line 13  2027-01-05 18:03     hill-start  success   counts, and earns independence
+    line 14  2027-01-05 18:04     hill-start  critical  starts over
+    line 15  2027-01-05 18:05     hill-start  success   counts
+    line 16  2027-01-05 18:06     hill-start  success   counts
+    line 17  2027-01-05 18:07     hill-start  success   counts
+    line 18  2027-01-05 18:08     hill-start  failure   cancels the success on 2027-01-05 18:07
+    line 19  2027-01-05 18:09     clutch      failure   still independent
+
+    """
+}
