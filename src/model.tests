@@ -115,7 +115,8 @@ fn compare_with_model(seed: u64) -> Int {
     for rule in rules {
       skill = real.skill(rule.name)
       expected = standing(rules, rule, log)
-      expect Standing { stage: skill.stage, successes: skill.evidence.map(s => s.at) } == expected
+      expect Standing { stage: skill.stage, successes: skill.evidence.successes.map(s => s.at) }
+        == expected
       if expected.stage == :independent { independent.push(rule.name) }
     }
 

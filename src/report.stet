@@ -35,8 +35,10 @@ table stage_name(stage: Stage) -> Str {
 }
 
 fn earned(skill: Skill, steps: [Step]) -> List<Text> {
-  last = skill.evidence.last() else panic("independence takes successes")
-  var lines: List<Text> = ["Earned on {when(last.at)}, with {skill.evidence.size} successes"]
+  last = skill.evidence.successes.last() else panic("independence takes successes")
+  var lines: List<Text> = [
+    "Earned on {when(last.at)}, with {skill.evidence.successes.size} successes",
+  ]
 
   // These cost nothing, but an instructor would want to know of them.
   failures = steps.count(step => {
@@ -61,7 +63,7 @@ fn needs(learner: Learner, id: ManeuverId) -> List<Text> {
   waiting_for = learner.waiting_for(id).map(other => maneuvers[other].name)
   if not waiting_for.is_empty() { lines.push("Waiting for: {waiting_for.join(", ")}") }
 
-  lines.push("Successes that count: {skill.evidence.size} (needs {needed})")
+  lines.push("Successes that count: {skill.evidence.successes.size} (needs {needed})")
   missing = skill.missing_conditions(maneuvers[id])
   if not missing.is_empty() { lines.push("Still to be seen in: {missing.join(", ")}") }
   lines
@@ -75,7 +77,7 @@ fn left_out(skill: Skill, steps: [Step]) -> List<Text> {
     (steps.count(step => step.effect == :helped), "with help"),
     (steps.count(step => step.effect == :too_early), "ahead of a prerequisite"),
     (canceled, "canceled by a failure"),
-    (once_counted - canceled - skill.evidence.size, "lost to a critical fault"),
+    (once_counted - canceled - skill.evidence.successes.size, "lost to a critical fault"),
   ]
     .filter(((count, _)) => count > 0)
     .map(((count, reason)) => "{count} {reason}")

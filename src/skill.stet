@@ -1,13 +1,14 @@
 // Where a learner stands at one maneuver, and how an attempt at it changes that.
 import ./attempt { Attempt }
 import ./curriculum { Maneuver }
+import ./evidence { Evidence }
 
 pub type Stage = not_introduced | introduced | practicing | independent
 
 pub data Skill {
   stage: Stage = :not_introduced,
-  evidence: List<Attempt> = [],  // The successes that count, oldest first.
-  setback: Attempt? = none,      // The critical fault that it has yet to recover from.
+  evidence: Evidence = Evidence.new(),
+  setback: Attempt? = none,  // The critical fault that it has yet to recover from.
 }
 
 // What an attempt did to the learner's standing.
@@ -24,13 +25,11 @@ pub type Effect =
 
 // The maneuver's conditions that no counted success was seen in.
 pub fn Skill.missing_conditions(self, maneuver: Maneuver) -> List<Text> {
-  maneuver.conditions.filter(condition => {
-    not @evidence.any(success => success.conditions.has(condition))
-  })
+  maneuver.conditions.filter(condition => not @evidence.covers(condition))
 }
 
 fn Skill.has_enough_evidence(self, maneuver: Maneuver) -> Bool {
-  @evidence.size >= maneuver.successes_needed and @missing_conditions(maneuver).is_empty()
+  @evidence.successes.size >= maneuver.successes_needed and @missing_conditions(maneuver).is_empty()
 }
 
 pub fn Skill.introduce(edit self) {
@@ -44,7 +43,7 @@ pub fn Skill.succeed(edit self, maneuver: Maneuver, attempt: Attempt, is_ready: 
   if attempt.help != :unaided { return :helped }
   if not is_ready { return :too_early }
 
-  @evidence.push(attempt)
+  @evidence.add(attempt)
   if not @has_enough_evidence(maneuver) { return :counted }
   @stage = :independent
   @setback = none
@@ -55,7 +54,7 @@ pub fn Skill.succeed(edit self, maneuver: Maneuver, attempt: Attempt, is_ready: 
 pub fn Skill.stumble(edit self) -> Effect {
   if @stage == :independent { return :still_independent }
   @stage = :practicing
-  success = @evidence.pop() else return :nothing_to_cancel
+  success = @evidence.cancel_latest() else return :nothing_to_cancel
   :canceled(success.at)
 }
 
@@ -67,7 +66,7 @@ pub fn Skill.start_over(edit self, fault: Attempt) {
 // A critical fault at something that this maneuver builds on costs it its successes, and with them
 // its independence. Returns false if it had none to lose.
 pub fn Skill.lose_support(edit self, fault: Attempt) -> Bool {
-  if @evidence.is_empty() { return false }
+  if @evidence.successes.is_empty() { return false }
   self = Skill { stage: :practicing, setback: fault }
   true
 }

@@ -1,0 +1,37 @@
+#!/bin/sh
+# Runs the built program, $PROGRAM, on inputs far larger than any school's.
+set -eu
+
+# Turns each line of standard input into a log entry, one second after the last.
+stamp() {
+  awk '{ printf "2027-01-%02d %02d:%02d:%02d %s\n",
+    1 + NR / 86400, NR / 3600 % 24, NR / 60 % 60, NR % 60, $0 }'
+}
+
+expect_count() {
+  count=$(grep -c -- "$2" out || true)
+  [ "$count" = "$1" ] || { echo "expected $1 lines with '$2', but got $count"; exit 1; }
+}
+
+# A chain of 100,000 maneuvers, written last first. All are earned, and then the middle one fails.
+awk 'BEGIN { for (i = 100000; i > 0; i--) {
+  print "maneuver m" i "\n  successes 2"
+  if (i > 1) print "  builds-on m" i - 1
+} }' > chain
+awk 'BEGIN {
+  for (i = 1; i <= 100000; i++) print "m" i " success unaided\nm" i " success unaided"
+  print "m50001 critical prompted"
+}' | stamp > log
+"$PROGRAM" --history chain log > out
+expect_count 50000 ': independent$'
+expect_count 1 '^m50001: introduced$'
+expect_count 49999 ': practicing$'
+
+# 200,000 successes at one maneuver, all by day, and then the whole log again.
+printf 'conditions dark rain\nmaneuver turn\n  successes 2\n  seen-in dark rain\n' > school
+awk 'BEGIN { for (i = 0; i < 200000; i++) print "turn success unaided rain" }' | stamp > once
+cat once once > log
+"$PROGRAM" school log > out
+expect_count 1 '^turn: practicing$'
+expect_count 1 'Successes that count: 200000 (needs 2)$'
+expect_count 1 'Still to be seen in: dark$'
