@@ -55,6 +55,20 @@ pub fn Curriculum.add(
   builds_on: [Text] = [],
   seen_in: [Text] = [],
 ) {
+  claim if fails { identical(self, old self) }
+  claim if succeeds { @maneuvers[..@maneuvers.size - 1] == old @maneuvers }
+
+  // The new maneuver has just the requirements that were asked for.
+  claim if succeeds {
+    @maneuvers.last() is some(added)
+      and added.name == name
+      and added.successes_needed == successes
+      and (every condition: Text { added.conditions.has(condition) == seen_in.has(condition) })
+      and every id, other in old @maneuvers {
+        added.prerequisites.has(id) == builds_on.has(other.name)
+      }
+  }
+
   if @ids.has(name) { fail Problem.defined_twice(name) }
   successes_needed = SuccessCount.of(successes) else fail Problem.too_few_successes(successes)
   @check_conditions(seen_in)

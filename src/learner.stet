@@ -1,6 +1,6 @@
 // One learner's progress through a curriculum. This is the library's main module.
 import ./attempt { Attempt }
-import ./curriculum { Curriculum, ManeuverId }
+import ./curriculum { Curriculum, Maneuver, ManeuverId, rests_on }
 import ./skill { Effect, Skill }
 
 pub type Learner {
@@ -10,6 +10,71 @@ pub type Learner {
   pub readonly latest: Moment? = none,
 }
   claim @skills.size == @curriculum.maneuvers.size
+
+  // The history files each attempt under its own maneuver and time.
+  claim every (id, at), attempt in @history {
+    id < @skills.size
+      and attempt.maneuver == @curriculum.maneuvers[id].name
+      and attempt.at == at
+      and @latest is some(latest)
+      and at <= latest
+  }
+
+  // A maneuver is independent exactly when the successes that count are enough.
+  claim every id, skill in @skills {
+    (skill.stage == :independent) == is_enough(skill.evidence.successes, @curriculum.maneuvers[id])
+  }
+
+  // Only an unaided success that was recorded for this maneuver counts toward it.
+  claim every id, skill in @skills {
+    every success in skill.evidence.successes {
+      success.outcome == :success
+        and success.help == :unaided
+        and @history.get((id, success.at)) == success
+    }
+  }
+
+  // No observation counts twice.
+  claim every skill in @skills { are_in_strict_order(skill.evidence.successes) }
+
+  // Nothing counts toward a maneuver unless its prerequisites are independent.
+  claim every id, skill in @skills {
+    every prerequisite in @curriculum.maneuvers[id].prerequisites {
+      skill.evidence.successes.is_empty() or @skills[prerequisite].stage == :independent
+    }
+  }
+
+  // Whatever counts is later than every critical fault in that maneuver or in one that it builds
+  // on.
+  claim every (root, at), fault in @history {
+    every id, skill in @skills {
+      if fault.outcome == :critical and rests_on(@curriculum.maneuvers, id, root) {
+        every success in skill.evidence.successes { success.at > at }
+      }
+    }
+  }
+
+pub spec fn is_enough(successes: [Attempt], maneuver: Maneuver) -> Bool {
+  successes.size >= maneuver.successes_needed and every condition in maneuver.conditions {
+    any success in successes { success.conditions.has(condition) }
+  }
+}
+
+pub spec fn are_in_strict_order(attempts: [Attempt]) -> Bool {
+  every later in 0..attempts.size {
+    every earlier in 0..later { attempts[earlier].at < attempts[later].at }
+  }
+}
+
+// What a critical fault leaves of a skill that it reaches.
+pub spec fn is_set_back(after: Skill, before: Skill, is_at_fault: Bool) -> Bool {
+  after.evidence.successes.is_empty()
+    and if is_at_fault {
+      after.stage == :introduced
+    } else {
+      after.stage == if before.evidence.successes.is_empty() { before.stage } else { :practicing }
+    }
+}
 
 pub type Refusal =
   // Keeping either entry could hide a critical fault, or help that was given.
@@ -35,6 +100,10 @@ pub fn Learner.skill(self, maneuver: Str) -> Skill { @skills[@curriculum.id_of(m
 
 // The names of the maneuvers that the learner can do without help.
 pub fn Learner.independent_maneuvers(self) -> List<Text> {
+  claim every id, maneuver in @curriculum.maneuvers {
+    result.has(maneuver.name) == (@skills[id].stage == :independent)
+  }
+
   var names = List<Text>()
   for id, skill in @skills {
     if skill.stage == :independent { names.push(@curriculum.maneuvers[id].name) }
@@ -65,10 +134,11 @@ pub fn Learner.record(edit self, attempt: Attempt) -> Effect {
   }
 
   if @latest is some(latest) and attempt.at < latest { fail Refusal.out_of_order }
+
+  is_ready = @waiting_for(id).is_empty()
   @history[(id, attempt.at)] = attempt
   @latest = attempt.at
 
-  is_ready = @waiting_for(id).is_empty()
   match attempt.outcome {
     :success => @skills[id].succeed(@curriculum.maneuvers[id], attempt, is_ready)
     :failure => @skills[id].stumble()
@@ -83,6 +153,15 @@ fn demote(
   root: ManeuverId,
   fault: Attempt,
 ) -> List<Text> {
+  require skills.size == curriculum.maneuvers.size
+  claim every id in 0..skills.size {
+    if rests_on(curriculum.maneuvers, id, root) {
+      is_set_back(skills[id], (old skills)[id], id == root)
+    } else {
+      identical(skills[id], (old skills)[id])
+    }
+  }
+
   var names = List<Text>()
   for id, is_resting in curriculum.resting_on(root) {
     if id == root {

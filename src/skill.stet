@@ -25,6 +25,12 @@ pub type Effect =
 
 // The maneuver's conditions that no counted success was seen in.
 pub fn Skill.missing_conditions(self, maneuver: Maneuver) -> List<Text> {
+  claim every condition: Text {
+    result.has(condition)
+      == (maneuver.conditions.has(condition)
+        and not @evidence.successes.any(success => success.conditions.has(condition)))
+  }
+
   maneuver.conditions.filter(condition => not @evidence.covers(condition))
 }
 
