@@ -54,28 +54,6 @@ pub type Learner {
     }
   }
 
-pub spec fn is_enough(successes: [Attempt], maneuver: Maneuver) -> Bool {
-  successes.size >= maneuver.successes_needed and every condition in maneuver.conditions {
-    any success in successes { success.conditions.has(condition) }
-  }
-}
-
-pub spec fn are_in_strict_order(attempts: [Attempt]) -> Bool {
-  every later in 0..attempts.size {
-    every earlier in 0..later { attempts[earlier].at < attempts[later].at }
-  }
-}
-
-// What a critical fault leaves of a skill that it reaches.
-pub spec fn is_set_back(after: Skill, before: Skill, is_at_fault: Bool) -> Bool {
-  after.evidence.successes.is_empty()
-    and if is_at_fault {
-      after.stage == :introduced
-    } else {
-      after.stage == if before.evidence.successes.is_empty() { before.stage } else { :practicing }
-    }
-}
-
 pub type Refusal =
   // Keeping either entry could hide a critical fault, or help that was given.
   | contradicts_earlier_entry
@@ -93,6 +71,9 @@ pub Refusal is Shown {
 }
 
 pub fn Learner.new(take curriculum: Curriculum) -> Learner {
+  claim identical(result.curriculum, old curriculum)
+  claim result.history.is_empty() and result.latest is none
+
   Learner { skills: List.filled(curriculum.maneuvers.size, Skill {}), curriculum }
 }
 
@@ -119,12 +100,41 @@ pub fn Learner.waiting_for(self, id: ManeuverId) -> List<ManeuverId> {
 
 // Notes that the maneuver was explained or shown. An attempt at it introduces it too.
 pub fn Learner.introduce(edit self, maneuver: Str) {
+  claim identical(self, Learner { ..old self, skills: @skills })
+  claim every id, skill in @skills { identical(skill.evidence, (old @skills)[id].evidence) }
+
   @skills[@curriculum.id_of(maneuver)].introduce()
 }
 
 // Records an attempt, and says what it did. Attempts have to come in the order that they happened,
 // apart from repeats. One that's refused changes nothing.
 pub fn Learner.record(edit self, attempt: Attempt) -> Effect {
+  spec before = old self
+  spec maneuvers = before.curriculum.maneuvers
+  claim identical(@curriculum, before.curriculum)
+
+  // A refusal or a repeat changes nothing.
+  claim if fails or result == :repeated { identical(self, before) }
+  claim if succeeds {
+    any maneuver in maneuvers { maneuver.name == attempt.maneuver }
+  }
+
+  // An observation that's in the history is never taken again, and one that differs in its outcome
+  // or help is never passed off as a repeat. A new one changes just what `follows` says.
+  claim every own, maneuver in maneuvers {
+    if maneuver.name == attempt.maneuver {
+      if before.history.get((own, attempt.at)) is some(earlier) {
+        fails
+          or (result == :repeated
+            and earlier.outcome == attempt.outcome
+            and earlier.help == attempt.help)
+      } else {
+        succeeds == before.is_acceptable(attempt)
+          and if succeeds { result != :repeated and @follows(before, own, attempt) }
+      }
+    }
+  }
+
   id = @curriculum.id_of(attempt.maneuver)
   @curriculum.check_conditions(attempt.conditions)
 
@@ -172,4 +182,79 @@ fn demote(
   }
 
   names
+}
+
+// The rest of this file defines the claims' terms. It's kept apart from the code on purpose, so
+// that one slip can't change both.
+
+pub spec fn is_enough(successes: [Attempt], maneuver: Maneuver) -> Bool {
+  successes.size >= maneuver.successes_needed and every condition in maneuver.conditions {
+    any success in successes { success.conditions.has(condition) }
+  }
+}
+
+pub spec fn are_in_strict_order(attempts: [Attempt]) -> Bool {
+  every later in 0..attempts.size {
+    every earlier in 0..later { attempts[earlier].at < attempts[later].at }
+  }
+}
+
+// A new attempt at a known maneuver is taken if its conditions are known and it isn't late.
+pub spec fn Learner.is_acceptable(self, attempt: Attempt) -> Bool {
+  attempt.conditions.all(condition => @curriculum.conditions.has(condition))
+    and if @latest is some(latest) { latest <= attempt.at }
+}
+
+// Whether this is what `before` should become after a new attempt at the maneuver `own`.
+pub spec fn Learner.follows(self, before: Learner, own: ManeuverId, attempt: Attempt) -> Bool {
+  @history.get((own, attempt.at)) == attempt
+    and @latest == attempt.at
+    and (every key, earlier in before.history { @history.get(key) == earlier })
+    and @history.size == before.history.size + 1
+    and every id, was in before.skills {
+      if attempt.outcome == :critical and rests_on(before.curriculum.maneuvers, id, own) {
+        is_set_back(@skills[id], was, id == own)
+      } else if id == own and was.stage != :independent {
+        @skills[id].evidence.successes == before.successes_after(own, attempt)
+      } else {
+        identical(@skills[id], was)
+      }
+    }
+}
+
+// The successes that count after a success or a failure at a maneuver that isn't independent.
+pub spec fn Learner.successes_after(self, own: ManeuverId, attempt: Attempt) -> [Attempt] {
+  successes = @skills[own].evidence.successes
+  prerequisites = @curriculum.maneuvers[own].prerequisites
+  if attempt.outcome == :failure { return successes[..max(successes.size - 1, 0)] }
+  is_ready = every prerequisite in prerequisites { @skills[prerequisite].stage == :independent }
+  if attempt.help == :unaided and is_ready { successes + [attempt] } else { successes }
+}
+
+// What a critical fault leaves of a skill that it reaches.
+pub spec fn is_set_back(after: Skill, before: Skill, is_at_fault: Bool) -> Bool {
+  after.evidence.successes.is_empty()
+    and if is_at_fault {
+      after.stage == :introduced
+    } else {
+      after.stage == if before.evidence.successes.is_empty() { before.stage } else { :practicing }
+    }
+}
+
+// Nobody is trusted with a maneuver while they aren't trusted with something beneath it, however
+// far down that is.
+pub proof fn independence_goes_all_the_way_down(
+  learner: Learner,
+  id: ManeuverId,
+  root: ManeuverId,
+) {
+  require rests_on(learner.curriculum.maneuvers, id, root), learner.skills[id].stage == :independent
+  decreases id
+  claim root <= id and learner.skills[root].stage == :independent
+
+  maneuvers = learner.curriculum.maneuvers
+  if maneuvers[id].prerequisites.first_where(next => rests_on(maneuvers, next, root))
+      is some(next) {
+    independence_goes_all_the_way_down(learner, next, root)
+  }
 }
