@@ -101,7 +101,14 @@ pub fn Learner.waiting_for(self, id: ManeuverId) -> List<ManeuverId> {
 // Notes that the maneuver was explained or shown. An attempt at it introduces it too.
 pub fn Learner.introduce(edit self, maneuver: Str) {
   claim identical(self, Learner { ..old self, skills: @skills })
-  claim every id, skill in @skills { identical(skill.evidence, (old @skills)[id].evidence) }
+  claim succeeds == @curriculum.maneuvers.any(known => known.name == maneuver)
+  claim every id, was in old @skills {
+    if @curriculum.maneuvers[id].name == maneuver and was.stage == :not_introduced {
+      identical(@skills[id], Skill { ..was, stage: :introduced })
+    } else {
+      identical(@skills[id], was)
+    }
+  }
 
   @skills[@curriculum.id_of(maneuver)].introduce()
 }
