@@ -22,3 +22,15 @@
    directly or through others, and changes nothing else.
 6. Nothing from before a critical fault helps to earn back what it set back.
 7. A learner who has met the requirements is independent, and stays so until a critical fault.
+
+## Other rules
+- One bad line in either file means no report at all, since a skipped line might be a critical fault.
+- An attempt that's out of order is refused and not sorted, since a fault with a mistyped date would
+  move to where it costs nothing. Put a late entry in its place in the log. A repeat may be anywhere.
+- Attempts at different maneuvers may have the same time, and are then taken in the order written.
+- Times have no zone, and aren't compared with today's date. An introduction's time isn't used.
+- An attempt at a maneuver introduces it, so the log needn't. Until then it's "not introduced".
+- A critical fault doesn't change the stage of a maneuver above it that isn't independent.
+- Successes beyond the number needed still count while a condition is missing.
+- Names are matched exactly, case included, and a condition that the curriculum doesn't list is refused.
+- The report keeps the curriculum's order, except that prerequisites come first.
