@@ -20,6 +20,11 @@ pub type Learner {
       and at <= latest
   }
 
+  // Its conditions are all known, so a faithful repeat can't be refused for one of them.
+  claim every _, attempt in @history {
+    every condition in attempt.conditions { @curriculum.conditions.has(condition) }
+  }
+
   // A maneuver is independent exactly when the successes that count are enough.
   claim every id, skill in @skills {
     (skill.stage == :independent) == is_enough(skill.evidence.successes, @curriculum.maneuvers[id])
@@ -126,19 +131,20 @@ pub fn Learner.record(edit self, attempt: Attempt) -> Effect {
     any maneuver in maneuvers { maneuver.name == attempt.maneuver }
   }
 
-  // An observation that's in the history is never taken again, and one that differs in its outcome
-  // or help is never passed off as a repeat. A new one changes just what `follows` says.
+  // An observation that's in the history is never taken again. It's ignored if it says the same,
+  // and refused if it differs in anything.
   claim every own, maneuver in maneuvers {
-    if maneuver.name == attempt.maneuver {
-      if before.history.get((own, attempt.at)) is some(earlier) {
-        fails
-          or (result == :repeated
-            and earlier.outcome == attempt.outcome
-            and earlier.help == attempt.help)
-      } else {
-        succeeds == before.is_acceptable(attempt)
-          and if succeeds { result != :repeated and @follows(before, own, attempt) }
-      }
+    if maneuver.name == attempt.maneuver
+        and before.history.get((own, attempt.at)) is some(earlier) {
+      if is_same_observation(earlier, attempt) { succeeds and result == :repeated } else { fails }
+    }
+  }
+
+  // A new one changes just what `follows` says.
+  claim every own, maneuver in maneuvers {
+    if maneuver.name == attempt.maneuver and not before.history.has((own, attempt.at)) {
+      succeeds == before.is_acceptable(attempt)
+        and if succeeds { result != :repeated and @follows(before, own, attempt) }
     }
   }
 
@@ -204,6 +210,12 @@ pub spec fn are_in_strict_order(attempts: [Attempt]) -> Bool {
   every later in 0..attempts.size {
     every earlier in 0..later { attempts[earlier].at < attempts[later].at }
   }
+}
+
+// Whether two entries differ in nothing but how their conditions are listed.
+pub spec fn is_same_observation(a: Attempt, b: Attempt) -> Bool {
+  (a.at, a.maneuver, a.outcome, a.help) == (b.at, b.maneuver, b.outcome, b.help)
+    and every condition: Text { a.conditions.has(condition) == b.conditions.has(condition) }
 }
 
 // A new attempt at a known maneuver is taken if its conditions are known and it isn't late.
