@@ -78,6 +78,9 @@ pub Refusal is Shown {
 pub fn Learner.new(take curriculum: Curriculum) -> Learner {
   claim identical(result.curriculum, old curriculum)
   claim result.history.is_empty() and result.latest is none
+  claim every skill in result.skills {
+    skill.stage == :not_introduced and skill.evidence.successes.is_empty() and skill.setback is none
+  }
 
   Learner { skills: List.filled(curriculum.maneuvers.size, Skill {}), curriculum }
 }
@@ -148,6 +151,13 @@ pub fn Learner.record(edit self, attempt: Attempt) -> Effect {
     }
   }
 
+  // The effect that's returned is what happened.
+  claim every own, maneuver in maneuvers {
+    if maneuver.name == attempt.maneuver and succeeds and result != :repeated {
+      @is_told_by(result, before, own, attempt)
+    }
+  }
+
   id = @curriculum.id_of(attempt.maneuver)
   @curriculum.check_conditions(attempt.conditions)
 
@@ -179,10 +189,14 @@ fn demote(
   require skills.size == curriculum.maneuvers.size
   claim every id in 0..skills.size {
     if rests_on(curriculum.maneuvers, id, root) {
-      is_set_back(skills[id], (old skills)[id], id == root)
+      is_set_back(skills[id], (old skills)[id], fault, id == root)
     } else {
       identical(skills[id], (old skills)[id])
     }
+  }
+
+  claim every id, maneuver in curriculum.maneuvers {
+    result.has(maneuver.name) == (id != root and has_lost_successes(skills[id], (old skills)[id]))
   }
 
   var names = List<Text>()
@@ -232,9 +246,14 @@ pub spec fn Learner.follows(self, before: Learner, own: ManeuverId, attempt: Att
     and @history.size == before.history.size + 1
     and every id, was in before.skills {
       if attempt.outcome == :critical and rests_on(before.curriculum.maneuvers, id, own) {
-        is_set_back(@skills[id], was, id == own)
+        is_set_back(@skills[id], was, attempt, id == own)
       } else if id == own and was.stage != :independent {
         @skills[id].evidence.successes == before.successes_after(own, attempt)
+          and if @skills[id].stage == :independent {
+            @skills[id].setback is none
+          } else {
+            @skills[id].stage == :practicing and @skills[id].setback == was.setback
+          }
       } else {
         identical(@skills[id], was)
       }
@@ -251,13 +270,49 @@ pub spec fn Learner.successes_after(self, own: ManeuverId, attempt: Attempt) -> 
 }
 
 // What a critical fault leaves of a skill that it reaches.
-pub spec fn is_set_back(after: Skill, before: Skill, is_at_fault: Bool) -> Bool {
+pub spec fn is_set_back(after: Skill, before: Skill, fault: Attempt, is_at_fault: Bool) -> Bool {
+  if not is_at_fault and before.evidence.successes.is_empty() { return identical(after, before) }
   after.evidence.successes.is_empty()
-    and if is_at_fault {
-      after.stage == :introduced
-    } else {
-      after.stage == if before.evidence.successes.is_empty() { before.stage } else { :practicing }
-    }
+    and after.setback == fault
+    and after.stage == if is_at_fault { :introduced } else { :practicing }
+}
+
+pub spec fn has_lost_successes(after: Skill, before: Skill) -> Bool {
+  after.evidence.successes.size < before.evidence.successes.size
+}
+
+// Whether `effect` is true of how a new attempt at the maneuver `own` turned `before` into this.
+// No two of the cases overlap, so only one kind of effect can be.
+pub spec fn Learner.is_told_by(
+  self,
+  effect: Effect,
+  before: Learner,
+  own: ManeuverId,
+  attempt: Attempt,
+) -> Bool {
+  was = before.skills[own]
+  now = @skills[own]
+  had = was.evidence.successes
+  has = now.evidence.successes
+  is_success = attempt.outcome == :success and was.stage != :independent
+  is_failure = attempt.outcome == :failure and was.stage != :independent
+  match effect {
+    :counted => is_success and has == had + [attempt] and now.stage == :practicing
+    :earned => is_success and has == had + [attempt] and now.stage == :independent
+    :helped => is_success and has == had and attempt.help != :unaided
+    :too_early => is_success and has == had and attempt.help == :unaided
+    :canceled(at) =>
+      is_failure and had.last() is some(lost) and had == has + [lost] and lost.at == at
+    :nothing_to_cancel => is_failure and had.is_empty() and has.is_empty()
+    :still_independent =>
+      attempt.outcome != :critical and was.stage == :independent and identical(now, was)
+    :demoted(others) => attempt.outcome == :critical
+      and every id, maneuver in before.curriculum.maneuvers {
+        others.has(maneuver.name)
+          == (id != own and has_lost_successes(@skills[id], before.skills[id]))
+      }
+    :repeated => false
+  }
 }
 
 // Nobody is trusted with a maneuver while they aren't trusted with something beneath it, however
