@@ -59,6 +59,16 @@ pub type Learner {
     }
   }
 
+  // Only a recorded critical fault in that maneuver or beneath it is ever blamed for a setback, and
+  // not once the maneuver is earned back.
+  claim every id, skill in @skills {
+    if skill.setback is some(fault) {
+      skill.stage != :independent and fault.outcome == :critical and any root in 0..@skills.size {
+        @history.get((root, fault.at)) == fault and rests_on(@curriculum.maneuvers, id, root)
+      }
+    }
+  }
+
 pub type Refusal =
   // Keeping either entry could hide a critical fault, or help that was given.
   | contradicts_earlier_entry
@@ -85,13 +95,22 @@ pub fn Learner.new(take curriculum: Curriculum) -> Learner {
   Learner { skills: List.filled(curriculum.maneuvers.size, Skill {}), curriculum }
 }
 
-pub fn Learner.skill(self, maneuver: Str) -> Skill { @skills[@curriculum.id_of(maneuver)] }
+pub fn Learner.skill(self, maneuver: Str) -> Skill {
+  claim succeeds == @curriculum.maneuvers.any(known => known.name == maneuver)
+  claim every id, known in @curriculum.maneuvers {
+    if succeeds and known.name == maneuver { identical(result, @skills[id]) }
+  }
+
+  @skills[@curriculum.id_of(maneuver)]
+}
 
 // The names of the maneuvers that the learner can do without help.
 pub fn Learner.independent_maneuvers(self) -> List<Text> {
   claim every id, maneuver in @curriculum.maneuvers {
     result.has(maneuver.name) == (@skills[id].stage == :independent)
   }
+
+  claim every name in result { @curriculum.maneuvers.any(maneuver => maneuver.name == name) }
 
   var names = List<Text>()
   for id, skill in @skills {
@@ -103,6 +122,11 @@ pub fn Learner.independent_maneuvers(self) -> List<Text> {
 
 // The maneuver's direct prerequisites that aren't independent yet.
 pub fn Learner.waiting_for(self, id: ManeuverId) -> List<ManeuverId> {
+  claim every other, skill in @skills {
+    result.has(other)
+      == (@curriculum.maneuvers[id].prerequisites.has(other) and skill.stage != :independent)
+  }
+
   @curriculum.maneuvers[id].prerequisites.filter(other => @skills[other].stage != :independent)
 }
 
@@ -155,6 +179,22 @@ pub fn Learner.record(edit self, attempt: Attempt) -> Effect {
   claim every own, maneuver in maneuvers {
     if maneuver.name == attempt.maneuver and succeeds and result != :repeated {
       @is_told_by(result, before, own, attempt)
+    }
+  }
+
+  // Whatever the other rules say, a learner is only ever trusted with more for an unaided success
+  // at that very maneuver, and with less for a dangerous mistake in it or beneath it.
+  claim every id, was in before.skills {
+    if was.stage != :independent and @skills[id].stage == :independent {
+      (attempt.maneuver, attempt.outcome, attempt.help) == (maneuvers[id].name, :success, :unaided)
+    }
+  }
+
+  claim every id, was in before.skills {
+    if was.stage == :independent and @skills[id].stage != :independent {
+      attempt.outcome == :critical and any root, maneuver in maneuvers {
+        maneuver.name == attempt.maneuver and rests_on(maneuvers, id, root)
+      }
     }
   }
 
