@@ -22,6 +22,12 @@ pub type Curriculum {
   claim every id, maneuver in @maneuvers {
     every prerequisite in maneuver.prerequisites { prerequisite < id }
   }
+
+  // A maneuver only asks for conditions that an attempt can be recorded in.
+  claim every maneuver in @maneuvers {
+    every condition in maneuver.conditions { @conditions.has(condition) }
+  }
+
   claim every name, id in @ids { id < @maneuvers.size and @maneuvers[id].name == name }
   claim every id, maneuver in @maneuvers { @ids.get(maneuver.name) == id }
 
@@ -44,6 +50,9 @@ pub Problem is Shown {
 
 // `conditions` are all that the school tells apart. Any other is refused as a misspelling.
 pub fn Curriculum.new(conditions: [Str]) -> Curriculum {
+  claim result.maneuvers.is_empty()
+  claim every name: Text { result.conditions.has(name) == conditions.has(name) }
+
   Curriculum { conditions: Set.of(conditions.map(condition => copy condition)) }
 }
 
@@ -57,6 +66,14 @@ pub fn Curriculum.add(
 ) {
   claim if fails { identical(self, old self) }
   claim if succeeds { @maneuvers[..@maneuvers.size - 1] == old @maneuvers }
+  claim identical(@conditions, old @conditions)
+
+  // A requirement that names nothing is refused and not dropped, and a sound maneuver is taken.
+  claim succeeds
+    == (not (old self).has(name)
+      and successes >= 2
+      and builds_on.all(prerequisite => (old self).has(prerequisite))
+      and seen_in.all(condition => @conditions.has(condition)))
 
   // The new maneuver has just the requirements that were asked for.
   claim if succeeds {
@@ -94,6 +111,10 @@ pub fn Curriculum.check_conditions(self, conditions: [Text]) {
   for condition in conditions {
     if not @conditions.has(condition) { fail Problem.unknown_condition(condition) }
   }
+}
+
+pub spec fn Curriculum.has(self, name: Str) -> Bool {
+  any maneuver in @maneuvers { maneuver.name == name }
 }
 
 // Whether `id` is `root`, or builds on it directly or through others.
