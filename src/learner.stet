@@ -283,7 +283,7 @@ pub spec fn Learner.follows(self, before: Learner, own: ManeuverId, attempt: Att
   @history.get((own, attempt.at)) == attempt
     and @latest == attempt.at
     and (every key, earlier in before.history { @history.get(key) == earlier })
-    and @history.size == before.history.size + 1
+    and @history.values() == before.history.values() + [attempt]
     and every id, was in before.skills {
       if attempt.outcome == :critical and rests_on(before.curriculum.maneuvers, id, own) {
         is_set_back(@skills[id], was, attempt, id == own)
