@@ -1,7 +1,7 @@
 // Replays one learner's lesson log. README.md describes the format.
 import time
 import ./attempt { Attempt, Help, Outcome }
-import ./curriculum { Curriculum }
+import ./curriculum { Curriculum, rests_on }
 import ./learner { Learner, is_same_observation }
 import ./lines { BadLine, Line }
 import ./skill { Effect }
@@ -16,6 +16,11 @@ pub type Replay { pub readonly learner: Learner, pub readonly steps: List<Step> 
 
   // That leaves out only the repeats of what's there.
   claim every step in @steps { has_recorded(@learner, step.attempt) }
+
+  // Someone who follows the steps' effects ends up with just the successes that count.
+  claim every id, skill in @learner.skills {
+    skill.evidence.successes == left_by(@steps, @learner.curriculum.maneuvers[id].name)
+  }
 
 type Entry = introduction(maneuver: Text) | attempt(Attempt)
 
@@ -37,6 +42,24 @@ pub fn replay(take school: Curriculum, log: Str) -> Replay fails BadLine {
     }
   }
 
+  // No critical fault is skipped: what counts toward its maneuver, or one above it, came later.
+  claim if succeeds {
+    every line in written {
+      if line.words.get(3) == "critical" { has_heeded(result.learner, line) }
+    }
+  }
+
+  // No success is made up: each one that counts is on a line that says "success unaided".
+  claim if succeeds {
+    every skill in result.learner.skills {
+      every success in skill.evidence.successes {
+        any line in written {
+          says(line, success) and line.words[3] == "success" and line.words[4] == "unaided"
+        }
+      }
+    }
+  }
+
   var replayed = Replay { learner: Learner.new(school) }
   for at, line in lines.read(log) {
     invariant are_steps_for(replayed.steps, written[..at].filter(done => not is_introduction(done)))
@@ -52,6 +75,12 @@ pub fn replay(take school: Curriculum, log: Str) -> Replay fails BadLine {
     }
   }
 
+  prove every line in written {
+    if line.words.get(3) == "critical" { has_heeded(replayed.learner, line) }
+  } by {
+    fault_is_heeded(replayed, written.filter(other => not is_introduction(other)), line)
+  }
+
   replayed
 }
 
@@ -61,6 +90,11 @@ fn Replay.record(edit self, line: Int, attempt: Attempt) {
 }
 
 fn read_entry(line: Line) -> Entry {
+  claim if is_introduction(line) and time_on(line) is not none { succeeds }
+  claim every attempt: Attempt {
+    if says(line, attempt) { succeeds }
+  }
+
   claim if succeeds {
     match result {
       :introduction(maneuver) => is_introduction(line) and line.words[2] == maneuver
@@ -129,5 +163,44 @@ pub spec fn has_recorded(learner: Learner, attempt: Attempt) -> Bool {
 pub spec fn has_met(learner: Learner, name: Str) -> Bool {
   any id, maneuver in learner.curriculum.maneuvers {
     maneuver.name == name and learner.skills[id].stage != :not_introduced
+  }
+}
+
+// Whether all that counts toward the line's maneuver, and those above it, is later than the line.
+pub spec fn has_heeded(learner: Learner, fault: Line) -> Bool {
+  maneuvers = learner.curriculum.maneuvers
+  time_on(fault) is some(at) and any root, maneuver in maneuvers {
+    fault.words.get(2) == maneuver.name and every id, skill in learner.skills {
+      if rests_on(maneuvers, id, root) {
+        every success in skill.evidence.successes { success.at > at }
+      }
+    }
+  }
+}
+
+// The successes that count toward a maneuver, going by nothing but what the steps say they did.
+pub spec fn left_by(steps: [Step], maneuver: Str) -> [Attempt] {
+  step = steps.last() else return []
+  before = left_by(steps[..steps.size - 1], maneuver)
+  is_own = step.attempt.maneuver == maneuver
+  match step.effect {
+    :counted | :earned if is_own => before + [step.attempt]
+    :canceled(_) if is_own => before[..max(before.size - 1, 0)]
+    :demoted(others) if is_own or others.has(maneuver) => []
+    else => before
+  }
+}
+
+proof fn fault_is_heeded(replayed: Replay, written: [Line], fault: Line) {
+  require are_steps_for(replayed.steps, written),
+    written.has(fault),
+    fault.words.get(3) == "critical"
+  claim has_heeded(replayed.learner, fault)
+
+  if written.find(fault) is some(at) {
+    attempt = replayed.steps[at].attempt
+    prove says(fault, attempt)
+    prove attempt.outcome == :critical
+    prove has_recorded(replayed.learner, attempt)
   }
 }
