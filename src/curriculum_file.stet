@@ -1,11 +1,12 @@
 // Reads a curriculum from text. README.md describes the format.
 import graph
-import ./curriculum { Curriculum }
+import ./curriculum { Curriculum, Maneuver }
 import ./lines { BadLine, Line }
 
 // A maneuver as it's written, before its prerequisites have been looked up.
 data Draft {
   line: Line,
+  head: ProofOnly<Int>,  // The position of that line among those that have words.
   name: Text,
   successes: Int? = none,
   builds_on: List<Text> = [],
@@ -13,11 +14,86 @@ data Draft {
 }
 
 pub fn read(text: Str) -> Curriculum fails BadLine {
+  spec written = lines.read(text)
+
+  // No line is passed over, so a misspelled requirement can't get lost.
+  claim if succeeds {
+    every at in 0..written.size { is_understood(written, at) }
+  }
+
+  // The curriculum has just the file's conditions and maneuvers.
+  claim if succeeds {
+    every name: Text {
+      result.conditions.has(name) == any line in written { lists(line, "conditions", name) }
+    }
+  }
+
+  claim if succeeds {
+    every maneuver in result.maneuvers {
+      any line in written { lists(line, "maneuver", maneuver.name) }
+    }
+  }
+
+  // Each maneuver has just the requirements that are written under it.
+  claim if succeeds {
+    every head, line in written {
+      if is_heading(line) {
+        any maneuver in result.maneuvers {
+          is_as_written(result.maneuvers, maneuver, written, head)
+        }
+      }
+    }
+  }
+
+  (conditions, drafts) = read_drafts(lines.read(text))
+  build(conditions, drafts)
+}
+
+// Returns the school's conditions, and its maneuvers in the order that they're written.
+fn read_drafts(written: [Line]) -> (List<Text>, List<Draft>) fails BadLine {
+  claim if succeeds {
+    every at in 0..written.size { is_understood(written, at) }
+  }
+
+  claim if succeeds {
+    every name: Text {
+      result.0.has(name) == any line in written { lists(line, "conditions", name) }
+    }
+  }
+
+  claim if succeeds {
+    every draft in result.1 { draft.is_read_from(written, written.size) }
+  }
+
+  claim if succeeds {
+    every head, line in written {
+      if is_heading(line) {
+        any draft in result.1 { draft.head == head }
+      }
+    }
+  }
+
   var conditions = List<Text>(), drafts = List<Draft>()
-  for line in lines.read(text) {
+  for at, line in written {
+    invariant every done in 0..at { is_understood(written, done) }
+    invariant every name: Text {
+      conditions.has(name) == any done in 0..at { lists(written[done], "conditions", name) }
+    }
+
+    invariant every draft in drafts { draft.is_read_from(written, at) }
+    invariant every head in 0..at {
+      if is_heading(written[head]) {
+        any draft in drafts { draft.head == head }
+      }
+    }
+
+    invariant every j in 0..drafts.size {
+      every i in 0..j { drafts[i].head < drafts[j].head }
+    }
+
     match line.words {
       ["conditions", _, ..] => conditions.extend(line.words[1..])
-      ["maneuver", name] => drafts.push(Draft { line, name })
+      ["maneuver", name] => drafts.push(Draft { line, head: proof_only(at), name })
       ["maneuver", ..] => fail line.bad("a maneuver's name is one word, as in hill-start")
       else => {
         if drafts.is_empty() {
@@ -29,8 +105,36 @@ pub fn read(text: Str) -> Curriculum fails BadLine {
     }
   }
 
+  (conditions, drafts)
+}
+
+// Looks up the drafts' prerequisites, and adds each maneuver after those that it builds on.
+fn build(conditions: [Text], drafts: [Draft]) -> Curriculum fails BadLine {
+  claim if succeeds {
+    every name: Text { result.conditions.has(name) == conditions.has(name) }
+  }
+
+  claim if succeeds {
+    every maneuver in result.maneuvers {
+      any draft in drafts { draft.name == maneuver.name }
+    }
+  }
+
+  claim if succeeds {
+    every draft in drafts {
+      any maneuver in result.maneuvers { draft.became(maneuver, result.maneuvers) }
+    }
+  }
+
   var school = Curriculum.new(conditions)
-  for index in teaching_order(drafts) {
+  order = teaching_order(drafts)
+  for at, index in order {
+    invariant school.maneuvers.size == at
+    invariant every name: Text { school.conditions.has(name) == conditions.has(name) }
+    invariant every id, maneuver in school.maneuvers {
+      drafts[order[id]].became(maneuver, school.maneuvers)
+    }
+
     draft = drafts[index]
     successes = draft.successes
       else fail draft.line.bad("the maneuver {draft.name} has no line for its successes")
@@ -59,6 +163,13 @@ fn Draft.add_requirement(edit self, line: Line) {
 
 // Returns the drafts' positions, with each prerequisite moved ahead of what builds on it.
 fn teaching_order(drafts: [Draft]) -> List<u32> {
+  claim if succeeds { result.all(index => index < drafts.size) }
+  claim if succeeds {
+    every index in 0..drafts.size {
+      any listed in result { listed == index }
+    }
+  }
+
   var positions = Map<Text, Int>()
   for index, draft in drafts { _ = positions.get_or_insert(draft.name, index) }
 
@@ -68,5 +179,85 @@ fn teaching_order(drafts: [Draft]) -> List<u32> {
     first = drafts[cycle.nodes[0]]
     circle = (cycle.nodes.map(node => drafts[node].name) + [first.name]).join(" -> ")
     fail first.line.bad("the maneuver {first.name} builds on itself: {circle}")
+  }
+}
+
+// The rest of this file defines the claims' terms.
+
+// Whether the line begins with `keyword`, and has `word` after that.
+pub spec fn lists(line: Line, keyword: Str, word: Str) -> Bool {
+  line.words.get(0) == keyword and line.words[1..].has(word)
+}
+
+pub spec fn is_heading(line: Line) -> Bool { line.words.size == 2 and line.words[0] == "maneuver" }
+
+// Whether the nearest heading above the line at `at` is the one at `head`.
+pub spec fn is_under(written: [Line], head: Int, at: Int) -> Bool {
+  0 <= head < at < written.size
+    and is_heading(written[head])
+    and every between in head + 1..at { not is_heading(written[between]) }
+}
+
+// Whether the line names conditions, is a heading, or is a requirement with a heading above it.
+pub spec fn is_understood(written: [Line], at: Int) -> Bool {
+  line = written.get(at) else return false
+  keyword = line.words.get(0) else return false
+  is_requirement = keyword == "successes" or keyword == "builds-on" or keyword == "seen-in"
+  keyword == "conditions"
+    or is_heading(line)
+    or (is_requirement and any head in 0..at { is_heading(written[head]) })
+}
+
+// Whether a line under the heading at `head`, and before `end`, lists `word` after `keyword`.
+pub spec fn asks(written: [Line], head: Int, end: Int, keyword: Str, word: Str) -> Bool {
+  any at in 0..end {
+    is_under(written, head, at) and lists(written[at], keyword, word)
+  }
+}
+
+// Whether `maneuver` has just the name and requirements that go with the heading at `head`.
+pub spec fn is_as_written(
+  maneuvers: [Maneuver],
+  maneuver: Maneuver,
+  written: [Line],
+  head: Int,
+) -> Bool {
+  end = written.size
+  0 <= head < end
+    and lists(written[head], "maneuver", maneuver.name)
+    and (any word: Text { asks(written, head, end, "successes", word) })
+    and every word: Text {
+      (if asks(written, head, end, "successes", word) {
+        parsed_int(word) == maneuver.successes_needed
+      })
+        and asks(written, head, end, "seen-in", word) == maneuver.conditions.has(word)
+        and asks(written, head, end, "builds-on", word) == builds_on(maneuvers, maneuver, word)
+    }
+}
+
+pub spec fn builds_on(maneuvers: [Maneuver], maneuver: Maneuver, name: Str) -> Bool {
+  any id in maneuver.prerequisites { id < maneuvers.size and maneuvers[id].name == name }
+}
+
+// Whether the draft has what the lines before `end` ask of its maneuver.
+spec fn Draft.is_read_from(self, written: [Line], end: Int) -> Bool {
+  0 <= @head < end <= written.size
+    and is_heading(written[@head])
+    and written[@head].words[1] == @name
+    and (@successes is none or any word: Text { asks(written, @head, end, "successes", word) })
+    and every word: Text {
+      (if asks(written, @head, end, "successes", word) {
+        @successes is some(count) and parsed_int(word) == count
+      })
+        and asks(written, @head, end, "seen-in", word) == @seen_in.has(word)
+        and asks(written, @head, end, "builds-on", word) == @builds_on.has(word)
+    }
+}
+
+// Whether `maneuver`, one of `maneuvers`, has just the draft's name and requirements.
+spec fn Draft.became(self, maneuver: Maneuver, maneuvers: [Maneuver]) -> Bool {
+  maneuver.name == @name and @successes == maneuver.successes_needed and every word: Text {
+    maneuver.conditions.has(word) == @seen_in.has(word)
+      and builds_on(maneuvers, maneuver, word) == @builds_on.has(word)
   }
 }
