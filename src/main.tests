@@ -1,5 +1,8 @@
 // These tests run the real main on a simulated machine.
+import random
 import server/scenarios { CommandResult, run_command, start_command, write_file }
+import ./model_files { random_sample, saved }
+import ./model_report { expected_row, expected_standings }
 
 const school: [u8] = embed "../examples/school.txt"
 const lessons: [u8] = embed "../examples/lessons.txt"
@@ -87,5 +90,22 @@ test "a report that can't be written exits with 3" with scenarios {
     process = start_command("school lessons")
     process.close_output()
     expect process.wait_for_exit(1m) == 3
+  })
+}
+
+test "a random school's report and history are the model's" (seed: u64) with scenarios {
+  var rng = random.new(seed)
+  sample = random_sample(edit rng)
+  (school_text, log_text) = (saved(edit rng, sample.school), saved(edit rng, sample.log))
+  standings = expected_standings(sample.model, sample.order, sample.logged)
+  with_tool(() => {
+    write_file("school", school_text)
+    write_file("lessons", log_text)
+    expect run_command("school lessons") == CommandResult { stdout: standings }
+
+    output = run_command("--history school lessons").stdout
+    expect output.ends_with("\n{standings}")
+    rows = output.trim_suffix("\n{standings}").lines().map(row => row.words().list().join(" "))
+    expect rows == sample.logged.map(entry => expected_row(entry, sample.order))
   })
 }

@@ -31,7 +31,7 @@ pub fn Model.is_hit(self, name: Str, seen: Seen) -> Bool {
   seen.attempt.outcome == :critical and @depends_on(name, seen.attempt.maneuver)
 }
 
-fn Seen.is_ready(self, rule: Rule) -> Bool {
+pub fn Seen.is_ready(self, rule: Rule) -> Bool {
   rule.builds_on.all(other => @before[other].stage == :independent)
 }
 

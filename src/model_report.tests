@@ -1,0 +1,107 @@
+// What the command should print, worked out from the model and not from the steps' effects.
+import ./attempt { Attempt }
+import ./model { Model, Rule, Seen }
+import ./skill { Effect }
+
+// An attempt's line in the log, and what the model says that it did.
+pub data Logged { line: Int, attempt: Attempt, effect: Effect }
+
+pub fn short_time(moment: Moment) -> Text {
+  full = "{moment}"  // As in 2027-01-04T09:30:00Z.
+  "{full[..10]} {if full[17..19] == "00" { full[11..16] } else { full[11..19] }}"
+}
+
+// `order` has the maneuvers' names, in the order that the report should list them.
+pub fn expected_standings(model: Model, order: [Text], logged: [Logged]) -> Text {
+  earned = order.filter(name => model.standing(name).stage == :independent)
+  var text =
+    "Can do without help: {if earned.is_empty() { "nothing yet" } else { earned.join(", ") }}\n"
+  for name in order {
+    text.add("\n{name}: {model.standing(name).stage.name.replace("_", " ")}\n")
+    for line in progress(model, model.rule(name)) + not_counted(model, model.rule(name)) {
+      text.add("  {line}\n")
+    }
+
+    repeats = logged.filter(entry => entry.attempt.maneuver == name and entry.effect == :repeated)
+    if not repeats.is_empty() {
+      text.add(
+        "  Ignored as already entered: {repeats.map(entry => "line {entry.line}").join(", ")}\n"
+      )
+    }
+  }
+
+  text
+}
+
+fn progress(model: Model, rule: Rule) -> List<Text> {
+  standing = model.standing(rule.name)
+  count = standing.successes.size
+  var lines = List<Text>()
+  if standing.stage == :independent {
+    earned_at = standing.successes[count - 1].at
+    lines.push("Earned on {short_time(earned_at)}, with {count} successes")
+    failures = model.log.count(seen => {
+      seen.attempt.maneuver == rule.name
+        and seen.attempt.outcome == :failure
+        and seen.attempt.at > earned_at
+    })
+
+    if failures > 0 { lines.push("Ordinary failures since then: {failures}") }
+    return lines
+  }
+
+  if standing.setback is some(fault) {
+    lines.push("Set back by the critical fault in {fault.maneuver} on {short_time(fault.at)}")
+  }
+
+  waiting = rule.builds_on.filter(other => model.standing(other).stage != :independent)
+  if not waiting.is_empty() { lines.push("Waiting for: {waiting.join(", ")}") }
+  lines.push("Successes that count: {count} (needs {rule.successes})")
+  covered = standing.successes.flat_map(success => success.conditions)
+  missing = rule.seen_in.filter(condition => not covered.has(condition))
+  if not missing.is_empty() { lines.push("Still to be seen in: {missing.join(", ")}") }
+  lines
+}
+
+fn not_counted(model: Model, rule: Rule) -> List<Text> {
+  name = rule.name
+  var helped = 0, early = 0, canceled = 0, lost = 0
+  for seen in model.log {
+    was = seen.before[name]
+    if model.is_hit(name, seen) { lost += was.successes.size }
+    if seen.attempt.maneuver != name or was.stage == :independent { continue }
+    match seen.attempt.outcome {
+      :success if seen.attempt.help != :unaided => helped += 1
+      :success if not seen.is_ready(rule) => early += 1
+      :failure if not was.successes.is_empty() => canceled += 1
+      else => {}
+    }
+  }
+
+  var reasons = List<Text>()
+  if helped > 0 { reasons.push("{helped} with help") }
+  if early > 0 { reasons.push("{early} ahead of a prerequisite") }
+  if canceled > 0 { reasons.push("{canceled} canceled by a failure") }
+  if lost > 0 { reasons.push("{lost} lost to a critical fault") }
+  if reasons.is_empty() { [] } else { ["Successes that don't count: {reasons.join(", ")}"] }
+}
+
+// One row of the history, with single spaces between its columns.
+pub fn expected_row(entry: Logged, order: [Text]) -> Text {
+  did: Text = match entry.effect {
+    :counted => "counts"
+    :earned => "counts, and earns independence"
+    :helped => "doesn't count: help was given"
+    :too_early => "doesn't count: a prerequisite isn't independent"
+    :canceled(at) => "cancels the success on {short_time(at)}"
+    :nothing_to_cancel => "no success to cancel"
+    :still_independent => "still independent"
+    :demoted([]) => "starts over"
+    :demoted(others) =>
+      "starts over, and sets back {order.filter(name => others.has(name)).join(", ")}"
+    :repeated => "ignored: already entered"
+  }
+
+  attempt = entry.attempt
+  "line {entry.line} {short_time(attempt.at)} {attempt.maneuver} {attempt.outcome.name} {did}"
+}
