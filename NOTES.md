@@ -25,6 +25,8 @@
 
 ## Other rules
 - One bad line in either file means no report at all, since a skipped line might be a critical fault.
+- Any of Unicode's line breaks ends a line, such as a lone CR or U+2028, so that a comment can't hide
+  an entry that's shown below it.
 - An attempt that's out of order is refused and not sorted, since a fault with a mistyped date would
   move to where it costs nothing. Put a late entry in its place in the log. A repeat may be anywhere.
 - Attempts at different maneuvers may have the same time, and are then taken in the order written.

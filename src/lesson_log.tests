@@ -71,3 +71,13 @@ test "a line that the learner's record refuses is named" {
   expect complaint(first + "2026-01-04 09:10 clutch critical unaided")
     == "2: this attempt happened before one that's already recorded"
 }
+
+test "a comment can't hide a critical fault that's shown on the next line" {
+  ending = each("\n", "\r\n", "\r", "\u{b}", "\u{c}", "\u{85}", "\u{2028}", "\u{2029}")
+  replayed = replay(school(), """
+    2027-01-04 09:00 clutch success unaided
+    2027-01-04 09:10 clutch success unaided # smooth{ending}2027-01-04 09:20 clutch critical unaided
+    """)
+  expect replayed.steps.map(step => step.line) == [1, 2, 3]
+  expect replayed.learner.skill("clutch").stage == :introduced
+}

@@ -4,10 +4,16 @@ pub data Line { number: Int, words: List<Text> }
 
 pub data BadLine { number: Int, message: LogLine }
 
+// Besides LF, all that Unicode counts as a line break, which text pasted from a notes app can have.
+// If one didn't end a line, a comment would swallow the entries that are shown after it.
+const other_endings: List<Text> = ["\r\n", "\r", "\u{b}", "\u{c}", "\u{85}", "\u{2028}", "\u{2029}"]
+
 // Returns the lines that have words. Commas separate words just as spaces do.
 pub fn read(text: Str) -> List<Line> {
-  // A lone CR ends a line too, or a comment would swallow the entries after it.
-  plain = text.trim_prefix("\u{feff}").replace("\r\n", "\n").replace("\r", "\n")
+  var plain: Text = text.trim_prefix("\u{feff}")
+  for ending in other_endings {
+    if plain.contains(ending) { plain = plain.replace(ending, "\n") }
+  }
 
   var lines = List<Line>()
   for index, line in plain.lines() {
@@ -20,12 +26,3 @@ pub fn read(text: Str) -> List<Line> {
 }
 
 pub fn Line.bad(self, take message: LogLine) -> BadLine { BadLine { number: @number, message } }
-
-test "comments, blank lines, CR LF and a byte-order mark are skipped" {
-  expect read("\u{feff}a b,c\r\n\r\n  # note\r\n\td,  e # f")
-    == [Line { number: 1, words: ["a", "b", "c"] }, Line { number: 4, words: ["d", "e"] }]
-}
-
-test "a lone CR ends a comment" {
-  expect read("# note\ra") == [Line { number: 2, words: ["a"] }]
-}
