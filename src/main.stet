@@ -31,6 +31,19 @@ fn explain(options: Options) -> Text {
 }
 
 fn main() -> u8 {
+  // There's no report unless both files were taken whole, and it's made from what they gave.
+  claim before io.write_stdout(_) {
+    curriculum_file.read returned _ and lesson_log.replay returned _
+  }
+
+  claim before lesson_log.replay(school, _) {
+    last curriculum_file.read returned read and identical(school, read)
+  }
+
+  claim before report.standings(shown) {
+    last lesson_log.replay returned replay and identical(shown, replay)
+  }
+
   options = cli.read<Options>("skills") catch e { return cli.report(e) }
   text = explain(options) catch e {
     return match e {

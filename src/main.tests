@@ -2,7 +2,7 @@
 import random
 import server/scenarios { CommandResult, run_command, start_command, write_file }
 import ./model_files { random_sample, saved }
-import ./model_report { expected_row, expected_standings }
+import ./model_report { expected_row, expected_standings, short_time }
 
 const school: [u8] = embed "../examples/school.txt"
 const lessons: [u8] = embed "../examples/lessons.txt"
@@ -107,5 +107,61 @@ test "a random school's report and history are the model's" (seed: u64) with sce
     expect output.ends_with("\n{standings}")
     rows = output.trim_suffix("\n{standings}").lines().map(row => row.words().list().join(" "))
     expect rows == sample.logged.map(entry => expected_row(entry, sample.order))
+  })
+}
+
+fn expect_refusal(file: Str, line: Int) {
+  refused = run_command("--history school lessons")
+  expect (refused.exit_code, refused.stdout) == (1, "")
+  expect refused.stderr.starts_with("skills: {file}, line {line}: ")
+}
+
+test "a mistyped fault anywhere in a log is named, and there's no report" (seed: u64)
+    with scenarios {
+  var rng = random.new(seed)
+  sample = random_sample(edit rng)
+  var mistakes: List<Text> = [
+    "2030-01-01 09:00 M0 critical unaided",
+    "2030-01-01 09:00 m0 critcal unaided",
+    "2030-01-01 09:00 m0 critical",
+    "2030-01-01 09:00 m0 critical unaided fog",
+    "2030-01-01 09:00 m0 introduced critical",
+    "2030-01-01 m0 critical unaided",
+    "2030-13-01 09:00 m0 critical unaided",
+    "critical",
+  ]
+
+  // After an attempt, a fault can also come too late, or contradict it.
+  at = rng.between(0, sample.log.size)
+  if sample.logged.last_where(entry => entry.line <= at)?.attempt is some(last) {
+    mistakes.push("2026-01-01 09:00 m0 critical unaided")
+    if last.outcome != :critical {
+      mistakes.push("{short_time(last.at)} {last.maneuver} critical unaided")
+    }
+  }
+
+  mistake = mistakes[rng.below(mistakes.size)]
+  school_text = saved(edit rng, sample.school)
+  log_text = saved(edit rng, sample.log[..at] + [mistake] + sample.log[at..])
+  with_tool(() => {
+    write_file("school", school_text)
+    write_file("lessons", log_text)
+    expect_refusal("lessons", at + 1)
+  })
+}
+
+test "a mistyped requirement anywhere in a curriculum is named, and there's no report" (seed: u64)
+    with scenarios {
+  var rng = random.new(seed)
+  lines = random_sample(edit rng).school
+  mistakes: List<Text> = [
+    "builds_on m0", "Seen-in dark", "seen-in", "dark", "conditions", "maneuver",
+  ]
+  mistake = mistakes[rng.below(mistakes.size)]
+  at = rng.between(0, lines.size)
+  school_text = saved(edit rng, lines[..at] + [mistake] + lines[at..])
+  with_tool(() => {
+    write_file("school", school_text)
+    expect_refusal("school", at + 1)
   })
 }
