@@ -69,6 +69,12 @@ pub type Learner {
     }
   }
 
+  // No method, even one that's added later, forgets or rewrites an attempt, or changes the school.
+  claim every method {
+    identical(@curriculum, (old self).curriculum)
+      and every key, attempt in (old self).history { @history.get(key) == attempt }
+  }
+
 pub type Refusal =
   // Keeping either entry could hide a critical fault, or help that was given.
   | contradicts_earlier_entry
@@ -209,6 +215,9 @@ pub fn Learner.record(edit self, attempt: Attempt) -> Effect {
   if @latest is some(latest) and attempt.at < latest { fail Refusal.out_of_order }
 
   is_ready = @waiting_for(id).is_empty()
+
+  // A success that's about to count can't tie with a fault at or beneath its maneuver.
+  proof faults_are_past(self, id, attempt.at)
   @history[(id, attempt.at)] = attempt
   @latest = attempt.at
 
@@ -370,5 +379,27 @@ pub proof fn independence_goes_all_the_way_down(
   if maneuvers[id].prerequisites.first_where(next => rests_on(maneuvers, next, root))
       is some(next) {
     independence_goes_all_the_way_down(learner, next, root)
+  }
+}
+
+// Once a maneuver's prerequisites are independent, a new attempt at it is later than every critical
+// fault beneath it, since they were earned back in between.
+proof fn faults_are_past(learner: Learner, id: ManeuverId, now: Moment) {
+  require id < learner.skills.size, not learner.history.has((id, now))
+  require if learner.latest is some(latest) { latest <= now }
+
+  spec maneuvers = learner.curriculum.maneuvers
+  claim if every next in maneuvers[id].prerequisites {
+    learner.skills[next].stage == :independent
+  } {
+    every (root, at), fault in learner.history {
+      if fault.outcome == :critical and rests_on(maneuvers, id, root) { at < now }
+    }
+  }
+
+  prove every skill in learner.skills {
+    if skill.stage == :independent {
+      skill.evidence.successes.size > 0 and skill.evidence.successes[0].at <= now
+    }
   }
 }

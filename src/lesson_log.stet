@@ -85,7 +85,11 @@ pub fn replay(take school: Curriculum, log: Str) -> Replay fails BadLine {
 }
 
 fn Replay.record(edit self, line: Int, attempt: Attempt) {
+  spec had = @learner.history.values()
   effect = @learner.record(attempt)
+
+  // Said here because the search for it is slow otherwise.
+  prove @learner.history.values() == if effect == :repeated { had } else { had + [attempt] }
   @steps.push(Step { line, attempt, effect })
 }
 
