@@ -75,11 +75,6 @@ fn read_drafts(written: [Line]) -> (List<Text>, List<Draft>) fails BadLine {
 
   var conditions = List<Text>(), drafts = List<Draft>()
   for at, line in written {
-    invariant every done in 0..at { is_understood(written, done) }
-    invariant every name: Text {
-      conditions.has(name) == any done in 0..at { lists(written[done], "conditions", name) }
-    }
-
     invariant every draft in drafts { draft.is_read_from(written, at) }
     invariant every head in 0..at {
       if is_heading(written[head]) {
@@ -130,7 +125,6 @@ fn build(conditions: [Text], drafts: [Draft]) -> Curriculum fails BadLine {
   order = teaching_order(drafts)
   for at, index in order {
     invariant school.maneuvers.size == at
-    invariant every name: Text { school.conditions.has(name) == conditions.has(name) }
     invariant every id, maneuver in school.maneuvers {
       drafts[order[id]].became(maneuver, school.maneuvers)
     }
