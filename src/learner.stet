@@ -116,7 +116,7 @@ pub fn Learner.independent_maneuvers(self) -> List<Text> {
     result.has(maneuver.name) == (@skills[id].stage == :independent)
   }
 
-  claim every name in result { @curriculum.maneuvers.any(maneuver => maneuver.name == name) }
+  claim every name in result { @curriculum.has(name) }
 
   var names = List<Text>()
   for id, skill in @skills {
@@ -128,9 +128,10 @@ pub fn Learner.independent_maneuvers(self) -> List<Text> {
 
 // The maneuver's direct prerequisites that aren't independent yet.
 pub fn Learner.waiting_for(self, id: ManeuverId) -> List<ManeuverId> {
-  claim every other, skill in @skills {
+  claim every other: ManeuverId {
     result.has(other)
-      == (@curriculum.maneuvers[id].prerequisites.has(other) and skill.stage != :independent)
+      == (@curriculum.maneuvers[id].prerequisites.has(other)
+        and @skills[other].stage != :independent)
   }
 
   @curriculum.maneuvers[id].prerequisites.filter(other => @skills[other].stage != :independent)
@@ -248,6 +249,8 @@ fn demote(
     result.has(maneuver.name) == (id != root and has_lost_successes(skills[id], (old skills)[id]))
   }
 
+  claim every name in result { curriculum.has(name) }
+
   var names = List<Text>()
   for id, is_resting in curriculum.resting_on(root) {
     if id == root {
@@ -356,6 +359,7 @@ pub spec fn Learner.is_told_by(
     :still_independent =>
       attempt.outcome != :critical and was.stage == :independent and identical(now, was)
     :demoted(others) => attempt.outcome == :critical
+      and others.all(name => before.curriculum.has(name))
       and every id, maneuver in before.curriculum.maneuvers {
         others.has(maneuver.name)
           == (id != own and has_lost_successes(@skills[id], before.skills[id]))

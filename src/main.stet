@@ -36,6 +36,7 @@ fn main() -> u8 {
     curriculum_file.read returned _ and lesson_log.replay returned _
   }
 
+  claim never uses Stdout except [io.write_stdout, cli.read, cli.report]
   claim before lesson_log.replay(school, _) {
     last curriculum_file.read returned read and identical(school, read)
   }
