@@ -35,4 +35,5 @@
 - A critical fault doesn't change the stage of a maneuver above it that isn't independent.
 - Successes beyond the number needed still count while a condition is missing.
 - Names are matched exactly, case included, and a condition that the curriculum doesn't list is refused.
+- A `conditions` line is the whole school's, even under a maneuver. Only `seen-in` requires one.
 - The report keeps the curriculum's order, except that prerequisites come first.

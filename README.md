@@ -106,15 +106,48 @@ These hold of a `Learner`, for any curriculum and any sequence of attempts:
 - Each one that counts is later than every recorded critical fault in that maneuver or beneath it.
 - A critical fault demotes as described above, and leaves every other maneuver as it was.
 - A success or a failure changes only its own maneuver's standing, and never an independent one's. Until
-  then, an unaided success is counted whenever the prerequisites are independent, and a failure cancels
-  just the latest.
-- A new attempt is accepted if its maneuver and conditions are known and it isn't out of order. A
-  repeated or refused one changes nothing.
+  then, an unaided success is counted whenever the prerequisites are independent, a failure cancels
+  just the latest, and either one leaves the maneuver practicing unless it earns independence.
+- Independence is only won by an unaided success at that maneuver, and only lost to a critical fault
+  in it or beneath it.
+- A maneuver's setback is the last critical fault that was in it or cost it successes, until it's
+  earned back.
+- A new attempt is accepted if its maneuver and conditions are known and it isn't out of order. One
+  that's entered again is ignored if it says the same, and refused if it differs in its outcome, help
+  or conditions. A repeated or refused one changes nothing, and no recorded attempt is ever forgotten.
+- The effect that `record` returns is what happened, down to which success was canceled and which
+  maneuvers were set back.
 
-The rest is only tested: reading the two files, the report and the effects that it's built from, the
-move up to practicing, and that a faithful repeat is ignored and not refused. The tests
-also compare the library with a slow model on random schools, and run the command on 100,000
-maneuvers and on a log of 400,000 lines.
+These hold of any **curriculum file** that's accepted:
+- The curriculum has just the file's conditions and maneuvers. Each maneuver has just the successes,
+  prerequisites and conditions that are written under it, and every line has a known keyword.
+
+These hold of any **lesson log** that's accepted:
+- Every introduction is noted. Every other line is a step with that line's time, maneuver, outcome,
+  help and conditions. The learner's history is those attempts, in order, without the repeats.
+- No critical fault is skipped: whatever counts toward its maneuver, or one above it, is later.
+- Each success that counts is on a line that says `success unaided`.
+- Following the steps' effects, as `--history` lists them, leads to just the successes that count.
+
+The command prints no report unless it accepted both files.
+
+### Where the proofs stop
+The proofs about the files start from lines that are already split into words. They take Stet's own
+libraries as right, for reading dates and times and for sorting the prerequisites. They cover calls
+that return: nothing proves that the program never panics, and its indexes and sums are checked at run
+time wherever the compiler couldn't show that they're safe.
+
+The rest is only tested:
+- **Splitting a file into lines and words,** and dropping its comments. That's compared with a plain
+  reader on every text of up to five characters, from nine that matter.
+- **That a sound file is accepted, and that a refusal names the right line.**
+- **The report and the history's text,** including the counts of successes that don't count, the order
+  of the maneuvers, and which reason a step gives for a success that doesn't count.
+
+For those, the tests write random schools and lessons as files, run the command on them, and compare
+all that it prints with a slow model. They also put one bad line at a random place in either file,
+compare the library with the model after every entry, and run the command on 100,000 maneuvers and on
+a log of 400,000 lines.
 
 Nothing can check that a log is true. An observation that's entered again with another time is taken
 as a new one.
