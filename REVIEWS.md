@@ -1,0 +1,51 @@
+# Reviews
+
+## 2027-01-06: independent review
+
+### What was tried
+- The spec against the code clause by clause, each claim for what it permits, and the 15 guards.
+- 3,000 random schools and logs, with ties and repeats, through the built command, against a model
+  written afresh from README.md. Every stage agreed. `stet test --for 5m` found nothing.
+- Each gap that README.md or NOTES.md names. The results are below.
+- Odd times (years 0000 and 9999, 24:00, fractions, zones) and odd text (no-break spaces, accents,
+  escapes, Latin-1, joined files, empty files). A full disk, a closed output, a folder, a link, and
+  the report fed back as a log.
+- The library from a caller: README.md's example, extreme arguments, and forging a `Learner`.
+- Size. 2,000 maneuvers or conditions take under 0.1 s, and 300 maneuvers with 100,000 attempts take
+  0.2 s. Time grows with the square at sizes that no school has: 4 s for a fault in each of 50,000
+  maneuvers, and 30 s for one maneuver that needs 50,000 conditions.
+
+### Bugs
+1. **A learner is called independent without a condition that's written under the maneuver.**
+
+   ```text
+   conditions dark rain
+   maneuver night-driving
+     successes 2
+     conditions dark
+   ```
+
+   With two unaided successes by day, the command printed `Can do without help: night-driving` and
+   exited with 0. It should require the dark or refuse the file. "Conditions" is the spec's own word
+   for what a maneuver must be seen in, so a school could easily write this. NOTES.md named the gap.
+
+### For the owner to decide
+Each of these was tried, and left as it is. The first three can call a learner independent too soon.
+1. **Should an entry have an id?** A success at `09:00` that's typed again as `09:00:20` counts twice,
+   with no warning. So does a form that's sent twice to an app that stamps it with the clock. The
+   other way round, two real failures that are both logged at `09:02` cost one success, though the
+   report does list the second as ignored. An id would settle these, if it's never typed anew.
+2. **Should `#` start a comment in the middle of a word?** `builds-on route#1 mirrors` is read as
+   `builds-on route`. If the heading is `maneuver route#1` too, the file is accepted without mirrors.
+   Asking for a space before `#` would refuse a line that ends in `unaided# smooth`, which works today.
+3. **May a condition be called `prompted` or `assisted`?** If a school lists one, then
+   `success unaided prompted` counts. Those two names could be refused.
+4. **Should dates in the future be refused?** After a success that's mistyped as 2072, every attempt
+   in 2027 is refused, even a critical fault. The command names the later, sound line. In the library,
+   the learner keeps their standing until the caller builds a new `Learner` without the bad entry.
+   Refusing the date would need a clock and a time zone.
+5. **Does a success count at the very time that its prerequisite is earned?** It does if its line is
+   second, and not if it's first. That's right for two attempts in one minute, but arbitrary for one
+   attempt that showed both maneuvers.
+6. **Should other projects be able to add the library?** `stet add` refuses this folder, since it's
+   laid out as a program. A caller has to live in src/, as README.md's example does.
