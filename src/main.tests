@@ -165,3 +165,26 @@ test "a mistyped requirement anywhere in a curriculum is named, and there's no r
     expect_refusal("school", at + 1)
   })
 }
+
+test "a conditions line under a maneuver isn't taken for the school's, and passed over"
+    with scenarios {
+  with_tool(() => {
+    write_file(
+      "school",
+      """
+        conditions dark rain
+        maneuver night-driving
+          successes 2
+          conditions dark
+        """,
+    )
+    write_file(
+      "lessons",
+      """
+        2027-01-04 09:00 night-driving success unaided
+        2027-01-04 09:10 night-driving success unaided
+        """,
+    )
+    expect_refusal("school", 4)
+  })
+}
