@@ -45,6 +45,17 @@ pub fn read(text: Str) -> Curriculum fails BadLine {
     }
   }
 
+  // Whatever keyword a school chose, all that it lists under a maneuver is required of it.
+  claim if succeeds {
+    every head, line in written {
+      if is_heading(line) {
+        any maneuver in result.maneuvers {
+          requires_all_listed(result.maneuvers, maneuver, written, head)
+        }
+      }
+    }
+  }
+
   (conditions, drafts) = read_drafts(lines.read(text))
   build(conditions, drafts)
 }
@@ -226,6 +237,27 @@ pub spec fn is_as_written(
       })
         and asks(written, head, end, "seen-in", word) == maneuver.conditions.has(word)
         and asks(written, head, end, "builds-on", word) == builds_on(maneuvers, maneuver, word)
+    }
+}
+
+// Whether `maneuver` goes with the heading at `head`, and every word that follows a keyword under
+// that heading is one of its conditions, one of its prerequisites or its number of successes.
+pub spec fn requires_all_listed(
+  maneuvers: [Maneuver],
+  maneuver: Maneuver,
+  written: [Line],
+  head: Int,
+) -> Bool {
+  0 <= head < written.size
+    and lists(written[head], "maneuver", maneuver.name)
+    and every at, line in written {
+      if is_under(written, head, at) and not is_heading(line) {
+        every word in line.words[1..] {
+          maneuver.conditions.has(word)
+            or builds_on(maneuvers, maneuver, word)
+            or parsed_int(word) == maneuver.successes_needed
+        }
+      }
     }
 }
 
