@@ -22,6 +22,7 @@
    directly or through others, and changes nothing else.
 6. Nothing from before a critical fault helps to earn back what it set back.
 7. A learner who has met the requirements is independent, and stays so until a critical fault.
+8. All that a curriculum file lists under a maneuver is required of it, or the file is refused.
 
 ## Other rules
 - One bad line in either file means no report at all, since a skipped line might be a critical fault.
@@ -35,5 +36,4 @@
 - A critical fault doesn't change the stage of a maneuver above it that isn't independent.
 - Successes beyond the number needed still count while a condition is missing.
 - Names are matched exactly, case included, and a condition that the curriculum doesn't list is refused.
-- A `conditions` line is the whole school's, even under a maneuver. Only `seen-in` requires one.
 - The report keeps the curriculum's order, except that prerequisites come first.

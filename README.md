@@ -39,8 +39,9 @@ report can't be written.
 ## The files
 In both, words are separated by spaces or commas, and `#` starts a comment.
 
-A **curriculum** lists the conditions that the school tells apart, and its maneuvers in any order.
-Each needs `successes`, which is at least 2. `builds-on` and `seen-in` are optional.
+A **curriculum** lists the conditions that the school tells apart, and then its maneuvers in any order.
+Each needs `successes`, which is at least 2. `builds-on` and `seen-in` are optional. A `conditions`
+line below the first maneuver is refused, since it's `seen-in` that requires a condition.
 
 ```text
 conditions dark traffic rain
@@ -121,6 +122,7 @@ These hold of a `Learner`, for any curriculum and any sequence of attempts:
 These hold of any **curriculum file** that's accepted:
 - The curriculum has just the file's conditions and maneuvers. Each maneuver has just the successes,
   prerequisites and conditions that are written under it, and every line has a known keyword.
+- All that's listed under a maneuver is required of it.
 
 These hold of any **lesson log** that's accepted:
 - Every introduction is noted. Every other line is a step with that line's time, maneuver, outcome,

@@ -57,7 +57,18 @@ pub fn read(text: Str) -> Curriculum fails BadLine {
   }
 
   (conditions, drafts) = read_drafts(lines.read(text))
-  build(conditions, drafts)
+  school = build(conditions, drafts)
+  prove every head, line in written {
+    every maneuver in school.maneuvers {
+      if is_heading(line) and is_as_written(school.maneuvers, maneuver, written, head) {
+        requires_all_listed(school.maneuvers, maneuver, written, head)
+      }
+    }
+  } by {
+    nothing_is_passed_over(school.maneuvers, maneuver, written, head)
+  }
+
+  school
 }
 
 // Returns the school's conditions, and its maneuvers in the order that they're written.
@@ -98,6 +109,9 @@ fn read_drafts(written: [Line]) -> (List<Text>, List<Draft>) fails BadLine {
     }
 
     match line.words {
+      // Under a maneuver, this would look like a requirement without being one.
+      ["conditions", ..] if not drafts.is_empty() =>
+        fail line.bad("conditions go above the first maneuver, and seen-in requires one")
       ["conditions", _, ..] => conditions.extend(line.words[1..])
       ["maneuver", name] => drafts.push(Draft { line, head: proof_only(at), name })
       ["maneuver", ..] => fail line.bad("a maneuver's name is one word, as in hill-start")
@@ -203,14 +217,13 @@ pub spec fn is_under(written: [Line], head: Int, at: Int) -> Bool {
     and every between in head + 1..at { not is_heading(written[between]) }
 }
 
-// Whether the line names conditions, is a heading, or is a requirement with a heading above it.
+// Whether the line is a heading, a requirement below one, or conditions above them all.
 pub spec fn is_understood(written: [Line], at: Int) -> Bool {
   line = written.get(at) else return false
   keyword = line.words.get(0) else return false
   is_requirement = keyword == "successes" or keyword == "builds-on" or keyword == "seen-in"
-  keyword == "conditions"
-    or is_heading(line)
-    or (is_requirement and any head in 0..at { is_heading(written[head]) })
+  is_below_heading = any head in 0..at { is_heading(written[head]) }
+  is_heading(line) or if is_below_heading { is_requirement } else { keyword == "conditions" }
 }
 
 // Whether a line under the heading at `head`, and before `end`, lists `word` after `keyword`.
@@ -285,5 +298,27 @@ spec fn Draft.became(self, maneuver: Maneuver, maneuvers: [Maneuver]) -> Bool {
   maneuver.name == @name and @successes == maneuver.successes_needed and every word: Text {
     maneuver.conditions.has(word) == @seen_in.has(word)
       and builds_on(maneuvers, maneuver, word) == @builds_on.has(word)
+  }
+}
+
+// Only requirements are understood under a heading, and each of those is kept.
+proof fn nothing_is_passed_over(
+  maneuvers: [Maneuver],
+  maneuver: Maneuver,
+  written: [Line],
+  head: Int,
+) {
+  require is_as_written(maneuvers, maneuver, written, head)
+  require every at in 0..written.size { is_understood(written, at) }
+  claim requires_all_listed(maneuvers, maneuver, written, head)
+
+  prove every at, line in written {
+    if is_under(written, head, at) and not is_heading(line) {
+      every word in line.words[1..] {
+        asks(written, head, written.size, "seen-in", word)
+          or asks(written, head, written.size, "builds-on", word)
+          or asks(written, head, written.size, "successes", word)
+      }
+    }
   }
 }

@@ -7,6 +7,7 @@ fn complaint(text: Str) -> Text {
 
 test "maneuvers keep their order, except that prerequisites come first" {
   school = read("""
+    conditions dark rain
     maneuver clutch
       successes 2
     maneuver roundabout  # builds on one that comes later
@@ -18,7 +19,6 @@ test "maneuvers keep their order, except that prerequisites come first" {
       successes 3
     maneuver parking
       successes 2
-    conditions dark rain
     """)
   expect school.maneuvers.map(m => m.name) == ["clutch", "junction", "roundabout", "parking"]
   expect school.maneuvers[2] == Maneuver {
@@ -37,6 +37,11 @@ test "a line that can't be read is named" {
     == "3: the maneuver a already has its successes"
   expect complaint("maneuver a\n{each("needs 2", "builds-on", "successes 2 3")}")
     == "2: expected successes and a number, or builds-on or seen-in and names"
+}
+
+test "conditions below a maneuver are refused, indented or not" {
+  expect complaint("maneuver a\nsuccesses 2\n{each("  ", "")}conditions dark rain")
+    == "3: conditions go above the first maneuver, and seen-in requires one"
 }
 
 test "a maneuver that makes no sense is named" {

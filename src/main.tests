@@ -188,3 +188,15 @@ test "a conditions line under a maneuver isn't taken for the school's, and passe
     expect_refusal("school", 4)
   })
 }
+
+test "a conditions line anywhere below the first maneuver is named" (seed: u64) with scenarios {
+  var rng = random.new(seed)
+  lines = random_sample(edit rng).school
+  first = lines.find_where(line => line.contains("maneuver")) else panic("a school has a maneuver")
+  at = rng.between(first + 1, lines.size)
+  school_text = saved(edit rng, lines[..at] + ["conditions dark"] + lines[at..])
+  with_tool(() => {
+    write_file("school", school_text)
+    expect_refusal("school", at + 1)
+  })
+}

@@ -45,7 +45,7 @@ fn scatter(edit rng: random.Rng, edit lines: List<List<Text>>, extra: [List<Text
 }
 
 fn write_school(edit rng: random.Rng, rules: [Rule]) -> List<Text> {
-  var all = List<List<Text>>()
+  var all = listing(edit rng, "conditions", conditions)
   for rule in rules {
     var own = listing(edit rng, "builds-on", rule.builds_on)
     scatter(edit rng, edit own, listing(edit rng, "seen-in", rule.seen_in))
@@ -54,7 +54,6 @@ fn write_school(edit rng: random.Rng, rules: [Rule]) -> List<Text> {
     all.extend(own)
   }
 
-  scatter(edit rng, edit all, listing(edit rng, "conditions", conditions))
   var lines = List<Text>()
   for words in all { add_line(edit rng, edit lines, words) }
   lines
