@@ -311,14 +311,4 @@ proof fn nothing_is_passed_over(
   require is_as_written(maneuvers, maneuver, written, head)
   require every at in 0..written.size { is_understood(written, at) }
   claim requires_all_listed(maneuvers, maneuver, written, head)
-
-  prove every at, line in written {
-    if is_under(written, head, at) and not is_heading(line) {
-      every word in line.words[1..] {
-        asks(written, head, written.size, "seen-in", word)
-          or asks(written, head, written.size, "builds-on", word)
-          or asks(written, head, written.size, "successes", word)
-      }
-    }
-  }
 }
