@@ -39,9 +39,9 @@ report can't be written.
 ## The files
 In both, words are separated by spaces or commas, and `#` starts a comment.
 
-A **curriculum** lists the conditions that the school tells apart, and then its maneuvers in any order.
-Each needs `successes`, which is at least 2. `builds-on` and `seen-in` are optional. A `conditions`
-line below the first maneuver is refused, since it's `seen-in` that requires a condition.
+A **curriculum** lists the conditions that the school tells apart, and then its maneuvers in any
+order. Each needs `successes`, which is at least 2. `builds-on` and `seen-in` are optional. A
+`conditions` line below the first maneuver is refused, since it's `seen-in` that requires a condition.
 
 ```text
 conditions dark traffic rain
@@ -98,24 +98,25 @@ fn main() {
 `lesson_log.replay`, `report.standings` and `report.history`.
 
 ## What's proved
+One maneuver is *beneath* another if the other builds on it, directly or through others.
+
 These hold of a `Learner`, for any curriculum and any sequence of attempts:
 - A maneuver is independent exactly when the successes that count are enough, and cover its
   conditions.
 - Each one that counts is a recorded, unaided success at that maneuver, and no two have the same time.
-- Nothing counts toward a maneuver, so it isn't independent, unless all that it builds on is
-  independent, however far down.
 - Each one that counts is later than every recorded critical fault in that maneuver or beneath it.
+- A maneuver is only independent, or has successes that count, while all beneath it are independent.
 - A critical fault demotes as described above, and leaves every other maneuver as it was.
-- A success or a failure changes only its own maneuver's standing, and never an independent one's. Until
-  then, an unaided success is counted whenever the prerequisites are independent, a failure cancels
-  just the latest, and either one leaves the maneuver practicing unless it earns independence.
+- A success or an ordinary failure changes only its own maneuver, and never one that's independent.
+- Until a maneuver is independent, an unaided success counts whenever its prerequisites are, and a
+  failure cancels just the latest success. Any success or failure leaves it at least practicing.
 - Independence is only won by an unaided success at that maneuver, and only lost to a critical fault
   in it or beneath it.
-- A maneuver's setback is the last critical fault that was in it or cost it successes, until it's
-  earned back.
-- A new attempt is accepted if its maneuver and conditions are known and it isn't out of order. One
-  that's entered again is ignored if it says the same, and refused if it differs in its outcome, help
-  or conditions. A repeated or refused one changes nothing, and no recorded attempt is ever forgotten.
+- Until a maneuver is earned back, its setback is blamed on the last critical fault that was in it or
+  cost it successes.
+- A new attempt is accepted if its maneuver and conditions are known and it isn't out of order.
+- A second entry for the same maneuver and time is ignored if it says the same, and refused if not.
+- An ignored or refused entry changes nothing, and no recorded attempt is ever forgotten.
 - The effect that `record` returns is what happened, down to which success was canceled and which
   maneuvers were set back.
 
@@ -125,13 +126,13 @@ These hold of any **curriculum file** that's accepted:
 - All that's listed under a maneuver is required of it.
 
 These hold of any **lesson log** that's accepted:
-- Every introduction is noted. Every other line is a step with that line's time, maneuver, outcome,
-  help and conditions. The learner's history is those attempts, in order, without the repeats.
+- Every introduction is noted. Every other line is recorded as an attempt, just as it's written. The
+  learner's history is those attempts, in order, without the repeats.
 - No critical fault is skipped: whatever counts toward its maneuver, or one above it, is later.
 - Each success that counts is on a line that says `success unaided`.
-- Following the steps' effects, as `--history` lists them, leads to just the successes that count.
+- The replay keeps each attempt's effect, and those effects add up to just the successes that count.
 
-The command prints no report unless it accepted both files.
+The command prints no report if its curriculum or its log is refused.
 
 ### Where the proofs stop
 The proofs about the files start from lines that are already split into words. They take Stet's own
@@ -143,8 +144,11 @@ The rest is only tested:
 - **Splitting a file into lines and words,** and dropping its comments. That's compared with a plain
   reader on every text of up to five characters, from nine that matter.
 - **That a sound file is accepted, and that a refusal names the right line.**
-- **The report and the history's text,** including the counts of successes that don't count, the order
-  of the maneuvers, and which reason a step gives for a success that doesn't count.
+- **That the command passes on the whole of both files,** and exits with the right code.
+- **All that the command prints,** including the "Can do without help" line, each maneuver's stage and
+  the `--history` list. The proofs are about the library's answers, and not the text made from them.
+- **The finer points of a replay:** which attempt it says earned independence, why it says that a
+  success doesn't count, and that it introduces no maneuver that the log doesn't mention.
 
 For those, the tests write random schools and lessons as files, run the command on them, and compare
 all that it prints with a slow model. They also put one bad line at a random place in either file,
