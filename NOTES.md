@@ -9,7 +9,9 @@
 - **Does "a prompted attempt never counts" also excuse its mistakes?** We say no. It never counts
   toward independence, but a failure or a critical fault costs the same with help as without.
 - **What makes two entries the same observation?** We say the same maneuver at the same time. An id
-  would let an entry that's typed again under a new id count twice.
+  would let an entry that's typed again under a new id count twice. But one that's typed again with
+  another time, even `09:00:20` for `09:00`, counts twice now.
+- REVIEWS.md has more cases for the owner to decide, such as dates in the future.
 
 ## Rules that must always hold
 1. Nobody is called independent at a maneuver without the school's number of successes at it, which
@@ -36,4 +38,7 @@
 - A critical fault doesn't change the stage of a maneuver above it that isn't independent.
 - Successes beyond the number needed still count while a condition is missing.
 - Names are matched exactly, case included, and a condition that the curriculum doesn't list is refused.
-- The report keeps the curriculum's order, except that prerequisites come first.
+- An unknown prerequisite or condition, or too few successes, is reported at the maneuver's heading.
+- A `#` starts a comment even in the middle of a word, so no name can have one.
+- The report keeps the curriculum's order, except that prerequisites written below a maneuver are
+  moved ahead of it, in the order that its `builds-on` lists them.

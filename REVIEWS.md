@@ -29,6 +29,8 @@
    exited with 0. It should require the dark or refuse the file. "Conditions" is the spec's own word
    for what a maneuver must be seen in, so a school could easily write this. NOTES.md named the gap.
 
+   Fixed: a `conditions` line below the first maneuver is refused.
+
 ### For the owner to decide
 Each of these was tried, and left as it is. The first three can call a learner independent too soon.
 1. **Should an entry have an id?** A success at `09:00` that's typed again as `09:00:20` counts twice,
