@@ -200,3 +200,65 @@ test "a conditions line anywhere below the first maneuver is named" (seed: u64) 
     expect_refusal("school", at + 1)
   })
 }
+
+// Runs the command on these two files.
+fn expect_answer(school_text: Str, log_text: Str, expected: CommandResult) {
+  with_tool(() => {
+    write_file("school", school_text)
+    write_file("lessons", log_text)
+    expect run_command("school lessons") == expected
+  })
+}
+
+fn refusal(file: Str, line: Int, message: Str) -> CommandResult {
+  CommandResult { exit_code: 1, stderr: "skills: {file}, line {line}: {message}\n" }
+}
+
+const junction_school = "maneuver junction\n  successes 2\n"
+const needs_space = "a comment needs a space before its #, and a name can't have one"
+
+test "a # inside a name doesn't drop the conditions after it" with scenarios {
+  school_text = """
+    conditions zone#1 dark
+    maneuver junction
+      successes 2
+      seen-in zone#1 dark
+    """
+  log_text = """
+    2027-01-04 09:00 junction success unaided zone#1
+    2027-01-04 09:10 junction success unaided zone#1
+    """
+  expect_answer(school_text, log_text, refusal("school", 1, needs_space))
+}
+
+test "a # at the end of a word is refused" with scenarios {
+  log_text = """
+    2027-01-04 09:00 junction success unaided
+    2027-01-04 09:10 junction success unaided# smooth
+    """
+  expect_answer(junction_school, log_text, refusal("lessons", 2, needs_space))
+}
+
+test "a comment that's set off may hold any #" with scenarios {
+  school_text = """
+    #see route#1
+    conditions dark rain,# not fog
+    maneuver junction\t#the#big#one
+      successes 2
+      seen-in dark rain
+    """
+  log_text = """
+    2027-01-04 09:00 junction success unaided dark #1 of 2, on route#1
+      ## no rain today
+    2027-01-04 09:10 junction success unaided dark,#rain
+    """
+  stdout = """
+    Can do without help: nothing yet
+
+    junction: practicing
+      Successes that count: 2 (needs 2)
+      Still to be seen in: rain
+
+    """
+  expect_answer(school_text, log_text, CommandResult { stdout })
+}
