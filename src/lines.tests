@@ -7,12 +7,13 @@ test "a lone CR ends a comment" {
   expect read("# note\ra") == [Line { number: 2, words: ["a"] }]
 }
 
-// A plain reader, which takes one character at a time.
+// A plain reader, which takes one character at a time. It keeps all but the separators, and the
+// comments that are set off from the words before them.
 fn read_slowly(text: Str) -> List<Line> {
   var lines = List<Line>(), words = List<Text>(), word = "", number = 1, is_comment = false
   for c in "{text.replace("\r\n", "\n")}\n".chars {
     is_break = Int(c) is 0xa..=0xd | 0x85 | 0x2028 | 0x2029
-    if c == '#' { is_comment = true }
+    if c == '#' and word.is_empty() { is_comment = true }
     if not (is_break or is_comment or c is ' ' | '\t' | ',') {
       word.push_char(c)
       continue

@@ -1,7 +1,7 @@
 // These tests run the real main on a simulated machine.
 import random
 import server/scenarios { CommandResult, run_command, start_command, write_file }
-import ./model_files { random_sample, saved }
+import ./model_files { pick, random_sample, saved }
 import ./model_report { expected_row, expected_standings, short_time }
 
 const school: [u8] = embed "../examples/school.txt"
@@ -261,4 +261,31 @@ test "a comment that's set off may hold any #" with scenarios {
 
     """
   expect_answer(school_text, log_text, CommandResult { stdout })
+}
+
+// Puts a # straight after some character of a word, and returns that line's number.
+fn slip_in_hash(edit rng: random.Rng, edit lines: List<Text>) -> Int? {
+  var places = List<(Int, Int)>()
+  for index, line in lines {
+    for at, byte in line.cut('#').0.bytes {
+      if byte is not ' ' | '\t' | ',' { places.push((index, at + 1)) }
+    }
+  }
+
+  (index, at) = try rng.choice(places)
+  lines[index].insert(at, pick(edit rng, ["#", "#1", "# "]))
+  index + 1
+}
+
+test "a # in any word of either file is named, and there's no report" (seed: u64) with scenarios {
+  var rng = random.new(seed)
+  var sample = random_sample(edit rng)
+  expected = if rng.below(2) == 0 and slip_in_hash(edit rng, edit sample.log) is some(line) {
+    refusal("lessons", line, needs_space)
+  } else {
+    line = slip_in_hash(edit rng, edit sample.school) else panic("a school has words")
+    refusal("school", line, needs_space)
+  }
+
+  expect_answer(saved(edit rng, sample.school), saved(edit rng, sample.log), expected)
 }

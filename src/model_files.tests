@@ -11,7 +11,7 @@ pub data Sample {
   logged: List<Logged>,
 }
 
-fn pick(edit rng: random.Rng, choices: [Str]) -> Text { copy choices[rng.below(choices.size)] }
+pub fn pick(edit rng: random.Rng, choices: [Str]) -> Text { copy choices[rng.below(choices.size)] }
 
 // Adds a line with these words, perhaps after a blank line or a comment that looks like an entry.
 fn add_line(edit rng: random.Rng, edit lines: List<Text>, words: [Text]) {
@@ -26,7 +26,9 @@ fn add_line(edit rng: random.Rng, edit lines: List<Text>, words: [Text]) {
 
   indent = pick(edit rng, ["", "  ", "\t"])
   spaced = words.join(pick(edit rng, [" ", " ", "   ", "\t", ",", ", "]))
-  lines.push(indent + spaced + pick(edit rng, ["", "", " ", "# dark", "  # seen-in dark # m0"]))
+  lines.push(
+    indent + spaced + pick(edit rng, ["", "", " ", ",#dark", "\t# m0#1", "  # seen-in dark # m0"])
+  )
 }
 
 // Returns the lines that list `names`, on one line or several.
