@@ -25,6 +25,8 @@
 6. Nothing from before a critical fault helps to earn back what it set back.
 7. A learner who has met the requirements is independent, and stays so until a critical fault.
 8. All that a curriculum file lists under a maneuver is required of it, or the file is refused.
+9. No word is dropped from either file unless it's in a comment that is set off from the words
+   before it.
 
 ## Other rules
 - One bad line in either file means no report at all, since a skipped line might be a critical fault.
@@ -39,6 +41,7 @@
 - Successes beyond the number needed still count while a condition is missing.
 - Names are matched exactly, case included, and a condition that the curriculum doesn't list is refused.
 - An unknown prerequisite or condition, or too few successes, is reported at the maneuver's heading.
-- A `#` starts a comment even in the middle of a word, so no name can have one.
+- A no-break space, or any other that isn't ASCII, is part of a word. So it doesn't set off a comment,
+  and a `#` straight after one is refused.
 - The report keeps the curriculum's order, except that prerequisites written below a maneuver are
   moved ahead of it, in the order that its `builds-on` lists them.

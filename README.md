@@ -37,7 +37,9 @@ report can't be written.
   entries disagree, the second is refused.
 
 ## The files
-In both, words are separated by spaces or commas, and `#` starts a comment.
+In both, words are separated by spaces or commas. A `#` starts a comment if it begins the line, or
+comes straight after a space, a tab or a comma. A comment may hold any `#`, but a line with one
+inside a word, as in `zone#1` or `unaided# smooth`, is refused.
 
 A **curriculum** lists the conditions that the school tells apart, and then its maneuvers in any
 order. Each needs `successes`, which is at least 2. `builds-on` and `seen-in` are optional. A
@@ -143,6 +145,7 @@ time wherever the compiler couldn't show that they're safe.
 The rest is only tested:
 - **Splitting a file into lines and words,** and dropping its comments. That's compared with a plain
   reader on every text of up to five characters, from nine that matter.
+- **That a `#` inside a word is refused.**
 - **That a sound file is accepted, and that a refusal names the right line.**
 - **That the command passes on the whole of both files,** and exits with the right code.
 - **All that the command prints,** including the "Can do without help" line, each maneuver's stage and

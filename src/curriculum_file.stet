@@ -108,6 +108,7 @@ fn read_drafts(written: [Line]) -> (List<Text>, List<Draft>) fails BadLine {
       every i in 0..j { drafts[i].head < drafts[j].head }
     }
 
+    line.check_words()
     match line.words {
       // Under a maneuver, this would look like a requirement without being one.
       ["conditions", ..] if not drafts.is_empty() =>

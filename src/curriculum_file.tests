@@ -39,6 +39,13 @@ test "a line that can't be read is named" {
     == "2: expected successes and a number, or builds-on or seen-in and names"
 }
 
+test "a # inside a word is refused in its turn" {
+  expect complaint("maneuver a\nbuilds-on route#1 b\nsuccesses two")
+    == "2: a comment needs a space before its #, and a name can't have one"
+  expect complaint("maneuver a\nsuccesses two\nbuilds-on route#1 b")
+    == "2: expected a number of successes, not two"
+}
+
 test "conditions below a maneuver are refused, indented or not" {
   expect complaint("maneuver a\nsuccesses 2\n{each("  ", "")}conditions dark rain")
     == "3: conditions go above the first maneuver, and seen-in requires one"

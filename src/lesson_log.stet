@@ -67,6 +67,7 @@ pub fn replay(take school: Curriculum, log: Str) -> Replay fails BadLine {
       if is_introduction(done) { has_met(replayed.learner, done.words[2]) }
     }
 
+    line.check_words()
     match read_entry(line) {
       :introduction(maneuver) => replayed.learner.introduce(maneuver) catch e {
         fail line.bad("{e}")

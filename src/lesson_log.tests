@@ -72,6 +72,14 @@ test "a line that the learner's record refuses is named" {
     == "2: this attempt happened before one that's already recorded"
 }
 
+test "a # inside a word is refused in its turn" {
+  slip = "2027-01-04 09:00 clutch success unaided dark{each("", "\u{a0}")}#1 critical\n"
+  expect complaint(slip + "critical")
+    == "1: a comment needs a space before its #, and a name can't have one"
+  expect complaint("critical\n" + slip)
+    == "1: expected a date, a time, a maneuver and what happened"
+}
+
 test "a comment can't hide a critical fault that's shown on the next line" {
   ending = each("\n", "\r\n", "\r", "\u{b}", "\u{c}", "\u{85}", "\u{2028}", "\u{2029}")
   replayed = replay(school(), """

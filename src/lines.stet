@@ -8,7 +8,8 @@ pub data BadLine { number: Int, message: LogLine }
 // If one didn't end a line, a comment would swallow the entries that are shown after it.
 const other_endings: List<Text> = ["\r\n", "\r", "\u{b}", "\u{c}", "\u{85}", "\u{2028}", "\u{2029}"]
 
-// Returns the lines that have words. Commas separate words just as spaces do.
+// Returns the lines that have words. Commas separate words just as spaces do. A comment begins at a
+// word that begins with #. Any other # stays in its word, for `check_words` to refuse.
 pub fn read(text: Str) -> List<Line> {
   var plain: Text = text.trim_prefix("\u{feff}")
   for ending in other_endings {
@@ -17,12 +18,24 @@ pub fn read(text: Str) -> List<Line> {
 
   var lines = List<Line>()
   for index, line in plain.lines() {
-    (content, _) = line.cut('#')
-    words = content.replace(",", " ").words().map(word => copy word)
+    var words = List<Text>()
+    for word in line.replace(",", " ").words() {
+      if word.starts_with("#") { break }
+      words.push(word)
+    }
+
     if not words.is_empty() { lines.push(Line { number: index + 1, words }) }
   }
 
   lines
+}
+
+// A # inside a word could be meant as a comment or as part of a name. Each file's reader calls this
+// as it comes to the line, so that a mistake further up is still the one that's named.
+pub fn Line.check_words(self) {
+  if @words.any(word => word.has('#')) {
+    fail @bad("a comment needs a space before its #, and a name can't have one")
+  }
 }
 
 pub fn Line.bad(self, take message: LogLine) -> BadLine { BadLine { number: @number, message } }
