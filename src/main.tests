@@ -289,3 +289,43 @@ test "a # in any word of either file is named, and there's no report" (seed: u64
 
   expect_answer(saved(edit rng, sample.school), saved(edit rng, sample.log), expected)
 }
+
+fn reserved(word: Str) -> Text {
+  "a condition can't be called {word}, since the log uses that word"
+}
+
+test "help or a fault can't pass for a condition" with scenarios {
+  word = each("prompted", "critical")
+  log_text = """
+    2027-01-04 09:00 junction success unaided {word}
+    2027-01-04 09:10 junction success unaided {word}
+    """
+  school_text = "conditions dark {word}\n{junction_school}"
+  expect_answer(school_text, log_text, refusal("school", 1, reserved(word)))
+}
+
+test "a condition with one of the log's words is refused at its own line" with scenarios {
+  school_text = "conditions dark\n\nconditions rain critical\n{junction_school}"
+  expect_answer(school_text, "", refusal("school", 3, reserved("critical")))
+}
+
+test "only the log's exact words are barred, and only for conditions" with scenarios {
+  school_text = """
+    conditions unprompted critical-junction
+    maneuver assisted
+      successes 2
+      seen-in critical-junction
+    """
+  log_text = """
+    2027-01-04 09:00 assisted success unaided unprompted
+    2027-01-04 09:10 assisted success unaided critical-junction
+    """
+  stdout = """
+    Can do without help: assisted
+
+    assisted: independent
+      Earned on 2027-01-04 09:10, with 2 successes
+
+    """
+  expect_answer(school_text, log_text, CommandResult { stdout })
+}
