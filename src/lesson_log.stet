@@ -60,6 +60,13 @@ pub fn replay(take school: Curriculum, log: Str) -> Replay fails BadLine {
     }
   }
 
+  // Wherever a line tells of help or a mistake, what it observed doesn't count as a success.
+  claim if succeeds {
+    every line in written {
+      if tells_of_help_or_mistake(line) { not has_counted(result.learner, line) }
+    }
+  }
+
   var replayed = Replay { learner: Learner.new(school) }
   for at, line in lines.read(log) {
     invariant are_steps_for(replayed.steps, written[..at].filter(done => not is_introduction(done)))
@@ -179,6 +186,22 @@ pub spec fn has_heeded(learner: Learner, fault: Line) -> Bool {
       if rests_on(maneuvers, id, root) {
         every success in skill.evidence.successes { success.at > at }
       }
+    }
+  }
+}
+
+// Whether any word after the line's maneuver is one for help or a mistake.
+pub spec fn tells_of_help_or_mistake(line: Line) -> Bool {
+  any at in 3..line.words.size {
+    line.words[at] is "prompted" | "assisted" | "failure" | "critical"
+  }
+}
+
+// Whether a success counts that has the line's time and maneuver.
+pub spec fn has_counted(learner: Learner, line: Line) -> Bool {
+  any skill in learner.skills {
+    any success in skill.evidence.successes {
+      time_on(line) == success.at and line.words.get(2) == success.maneuver
     }
   }
 }
