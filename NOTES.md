@@ -27,6 +27,8 @@
 8. All that a curriculum file lists under a maneuver is required of it, or the file is refused.
 9. No word is dropped from either file unless it's in a comment that is set off from the words
    before it.
+10. A line that says `prompted`, `assisted`, `failure` or `critical` after its maneuver, outside a
+    comment, never counts as a success.
 
 ## Other rules
 - One bad line in either file means no report at all, since a skipped line might be a critical fault.

@@ -44,6 +44,8 @@ inside a word, as in `zone#1` or `unaided# smooth`, is refused.
 A **curriculum** lists the conditions that the school tells apart, and then its maneuvers in any
 order. Each needs `successes`, which is at least 2. `builds-on` and `seen-in` are optional. A
 `conditions` line below the first maneuver is refused, since it's `seen-in` that requires a condition.
+No condition may be called `introduced`, `success`, `failure`, `critical`, `unaided`, `prompted` or
+`assisted`, in a file or in `Curriculum.new`.
 
 ```text
 conditions dark traffic rain
@@ -102,6 +104,9 @@ fn main() {
 ## What's proved
 One maneuver is *beneath* another if the other builds on it, directly or through others.
 
+No `Curriculum` has a condition with one of the seven barred names, and `Curriculum.new` refuses
+nothing else.
+
 These hold of a `Learner`, for any curriculum and any sequence of attempts:
 - A maneuver is independent exactly when the successes that count are enough, and cover its
   conditions.
@@ -132,6 +137,8 @@ These hold of any **lesson log** that's accepted:
   learner's history is those attempts, in order, without the repeats.
 - No critical fault is skipped: whatever counts toward its maneuver, or one above it, is later.
 - Each success that counts is on a line that says `success unaided`.
+- A line with `prompted`, `assisted`, `failure` or `critical` anywhere after its maneuver never counts
+  as a success, and nor does any other entry for that maneuver and time.
 - The replay keeps each attempt's effect, and those effects add up to just the successes that count.
 
 The command prints no report if its curriculum or its log is refused.

@@ -1,4 +1,5 @@
 // A school's maneuvers: what each one builds on, and what it takes to become independent at it.
+import ./attempt { Help, Outcome }
 
 // The spec asks for repeated successes, so a single one is never enough.
 pub type SuccessCount = Int where it >= 2
@@ -28,6 +29,9 @@ pub type Curriculum {
     every condition in maneuver.conditions { @conditions.has(condition) }
   }
 
+  // Help or a mistake can't pass for a condition of a success.
+  claim every condition in @conditions { not is_reserved(condition) }
+
   claim every name, id in @ids { id < @maneuvers.size and @maneuvers[id].name == name }
   claim every id, maneuver in @maneuvers { @ids.get(maneuver.name) == id }
 
@@ -36,6 +40,7 @@ pub type Problem =
   | too_few_successes(Int)
   | unknown_maneuver(Text)
   | unknown_condition(Text)
+  | reserved_condition(Text)
 
 pub Problem is Shown {
   fn text(self) -> LogLine {
@@ -44,16 +49,33 @@ pub Problem is Shown {
       :too_few_successes(count) => "a maneuver needs at least 2 successes, not {count}"
       :unknown_maneuver(name) => "the curriculum has no maneuver called {name}"
       :unknown_condition(name) => "the curriculum has no condition called {name}"
+      :reserved_condition(name) =>
+        "a condition can't be called {name}, since the log uses that word"
     }
   }
 }
 
 // `conditions` are all that the school tells apart. Any other is refused as a misspelling.
 pub fn Curriculum.new(conditions: [Str]) -> Curriculum {
-  claim result.maneuvers.is_empty()
-  claim every name: Text { result.conditions.has(name) == conditions.has(name) }
+  claim fails == any condition in conditions { is_reserved(condition) }
+  claim if succeeds { result.maneuvers.is_empty() }
+  claim if succeeds {
+    every name: Text { result.conditions.has(name) == conditions.has(name) }
+  }
 
+  check_condition_names(conditions)
   Curriculum { conditions: Set.of(conditions.map(condition => copy condition)) }
+}
+
+// Refuses the words that a log says what happened with.
+pub fn check_condition_names(names: [Str]) {
+  for name in names {
+    if name == "introduced"
+        or Outcome.from_name(name) is not none
+        or Help.from_name(name) is not none {
+      fail Problem.reserved_condition(name)
+    }
+  }
 }
 
 // Adds a maneuver. Those that it builds on have to be added first.
@@ -111,6 +133,10 @@ pub fn Curriculum.check_conditions(self, conditions: [Text]) {
   for condition in conditions {
     if not @conditions.has(condition) { fail Problem.unknown_condition(condition) }
   }
+}
+
+pub spec fn is_reserved(word: Str) -> Bool {
+  word is "introduced" | "success" | "failure" | "critical" | "unaided" | "prompted" | "assisted"
 }
 
 pub spec fn Curriculum.has(self, name: Str) -> Bool {

@@ -25,6 +25,15 @@ test "a maneuver that's refused isn't added" {
   expect school.id_of("parking") fails :unknown_maneuver("parking")
 }
 
+test "no condition may have one of the log's words, though a maneuver may" {
+  word = each("introduced", "success", "failure", "critical", "unaided", "prompted", "assisted")
+  expect Curriculum.new(["dark", word]) fails :reserved_condition(word)
+
+  var school = Curriculum.new([word.upper_ascii(), "{word}s", "un{word}"])
+  school.add(word, 2, seen_in: ["{word}s"])
+  expect school.conditions.size == 3
+}
+
 test "a requirement that's listed twice is kept once" {
   var school = diamond()
   school.add("parking", 3, builds_on: ["mirrors", "mirrors"], seen_in: ["dark", "dark"])

@@ -113,7 +113,11 @@ fn read_drafts(written: [Line]) -> (List<Text>, List<Draft>) fails BadLine {
       // Under a maneuver, this would look like a requirement without being one.
       ["conditions", ..] if not drafts.is_empty() =>
         fail line.bad("conditions go above the first maneuver, and seen-in requires one")
-      ["conditions", _, ..] => conditions.extend(line.words[1..])
+      ["conditions", _, ..] => {
+        names = line.words[1..]
+        curriculum.check_condition_names(names) catch problem { fail line.bad(problem.text()) }
+        conditions.extend(names)
+      }
       ["maneuver", name] => drafts.push(Draft { line, head: proof_only(at), name })
       ["maneuver", ..] => fail line.bad("a maneuver's name is one word, as in hill-start")
       else => {
@@ -147,7 +151,7 @@ fn build(conditions: [Text], drafts: [Draft]) -> Curriculum fails BadLine {
     }
   }
 
-  var school = Curriculum.new(conditions)
+  var school = Curriculum.new(conditions) catch _ { panic("each was checked at its line") }
   order = teaching_order(drafts)
   for at, index in order {
     invariant school.maneuvers.size == at

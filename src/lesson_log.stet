@@ -89,6 +89,12 @@ pub fn replay(take school: Curriculum, log: Str) -> Replay fails BadLine {
     fault_is_heeded(replayed, written.filter(other => not is_introduction(other)), line)
   }
 
+  prove every line in written {
+    if tells_of_help_or_mistake(line) { not has_counted(replayed.learner, line) }
+  } by {
+    only_plain_successes_count(replayed, written.filter(other => not is_introduction(other)), line)
+  }
+
   replayed
 }
 
@@ -228,5 +234,19 @@ proof fn fault_is_heeded(replayed: Replay, written: [Line], fault: Line) {
   if written.find(fault) is some(at) {
     attempt = replayed.steps[at].attempt
     prove has_recorded(replayed.learner, attempt)
+  }
+}
+
+// The line's attempt is recorded with its help or its mistake, since no condition can stand for
+// one.
+proof fn only_plain_successes_count(replayed: Replay, written: [Line], line: Line) {
+  require are_steps_for(replayed.steps, written), written.has(line), tells_of_help_or_mistake(line)
+  claim not has_counted(replayed.learner, line)
+
+  if written.find(line) is some(at) {
+    attempt = replayed.steps[at].attempt
+    prove has_recorded(replayed.learner, attempt)
+    prove every condition in attempt.conditions { not curriculum.is_reserved(condition) }
+    prove attempt.outcome != :success or attempt.help != :unaided
   }
 }
