@@ -329,3 +329,27 @@ test "only the log's exact words are barred, and only for conditions" with scena
     """
   expect_answer(school_text, log_text, CommandResult { stdout })
 }
+
+test "an attempt that's out of order names the one with the mistyped year" with scenarios {
+  log_text = """
+    2027-01-04 09:00 junction success unaided
+    2072-01-04 09:10 junction success unaided
+    2027-01-04 09:00 junction success unaided
+    2027-01-05 09:00 junction introduced
+    2027-01-05 09:10 junction critical unaided
+    """
+  message = "this attempt happened before the one on line 2, at 2072-01-04 09:10"
+  expect_answer(junction_school, log_text, refusal("lessons", 5, message))
+}
+
+test "an entry that disagrees names the line where it was first entered" with scenarios {
+  log_text = """
+    # Monday
+    2027-01-04 09:00 junction success unaided
+    2027-01-04 09:00 junction success unaided
+    2027-01-04 09:20 junction failure unaided
+    2027-01-04 09:00 junction success prompted
+    """
+  message = "line 2 says something else about this maneuver at this time"
+  expect_answer(junction_school, log_text, refusal("lessons", 5, message))
+}
