@@ -1,8 +1,9 @@
 // These tests run the real main on a simulated machine.
 import random
 import server/scenarios { CommandResult, run_command, start_command, write_file }
+import ./attempt { Attempt }
 import ./model_files { pick, random_sample, saved }
-import ./model_report { expected_row, expected_standings, short_time }
+import ./model_report { Logged, expected_row, expected_standings, short_time }
 
 const school: [u8] = embed "../examples/school.txt"
 const lessons: [u8] = embed "../examples/lessons.txt"
@@ -352,4 +353,43 @@ test "an entry that disagrees names the line where it was first entered" with sc
     """
   message = "line 2 says something else about this maneuver at this time"
   expect_answer(junction_school, log_text, refusal("lessons", 5, message))
+}
+
+// What's wrong with entering `slip` below the attempts `above`, which don't have the same entry.
+fn expected_clash(above: [Logged], slip: Attempt) -> Text? {
+  var nearest: Logged? = none
+  for entry in above {
+    if (entry.attempt.maneuver, entry.attempt.at) == (slip.maneuver, slip.at) {
+      return "line {entry.line} says something else about this maneuver at this time"
+    }
+
+    if entry.effect != :repeated { nearest = entry }
+  }
+
+  other = try nearest
+  if other.attempt.at <= slip.at { return none }
+  "this attempt happened before the one on line {other.line}, at {short_time(other.attempt.at)}"
+}
+
+test "an entry that clashes with another, anywhere in a log, is named with it" (seed: u64)
+    with scenarios {
+  var rng = random.new(seed)
+  sample = random_sample(edit rng)
+  at = rng.between(0, sample.log.size)
+  above = sample.logged.filter(entry => entry.line <= at)
+  earlier = rng.choice(above)?.attempt else return
+
+  // No other entry is in the rain, so this is never just a repeat.
+  slip = Attempt {
+    ..earlier,
+    at: earlier.at - 10s * rng.below(2),
+    maneuver: pick(edit rng, [earlier.maneuver, "m0"]),
+    conditions: ["rain"],
+  }
+
+  message = expected_clash(above, slip) else return
+  line = "{short_time(slip.at)} {slip.maneuver} {slip.outcome.name} {slip.help.name} rain"
+  school_text = saved(edit rng, ["conditions rain"] + sample.school)
+  log_text = saved(edit rng, sample.log[..at] + [line] + sample.log[at..])
+  expect_answer(school_text, log_text, refusal("lessons", at + 1, message))
 }
