@@ -29,6 +29,7 @@
    before it.
 10. A line that says `prompted`, `assisted`, `failure` or `critical` after its maneuver, outside a
     comment, never counts as a success.
+11. When an entry is refused for clashing with another, the message names both lines.
 
 ## Other rules
 - One bad line in either file means no report at all, since a skipped line might be a critical fault.
@@ -36,6 +37,7 @@
   an entry that's shown below it.
 - An attempt that's out of order is refused and not sorted, since a fault with a mistyped date would
   move to where it costs nothing. Put a late entry in its place in the log. A repeat may be anywhere.
+- `Learner.record` knows of no lines, so its refusals only say which kind of clash it was.
 - Attempts at different maneuvers may have the same time, and are then taken in the order written.
 - Times have no zone, and aren't compared with today's date. An introduction's time isn't used.
 - An attempt at a maneuver introduces it, so the log needn't. Until then it's "not introduced".

@@ -72,6 +72,15 @@ a time and a maneuver, and then either `introduced`, or:
 2027-01-04 09:25    mirrors critical assisted traffic
 ```
 
+An entry that clashes with one above it is refused with both lines, since either may be the mistake.
+If it's out of order, the other is the nearest attempt that was recorded, so never an introduction or
+an ignored repeat. If two entries disagree, it's the line where that observation was first entered.
+
+```text
+skills: log.txt, line 5: this attempt happened before the one on line 2, at 2072-01-04 09:10
+skills: log.txt, line 5: line 2 says something else about this maneuver at this time
+```
+
 ## The library
 Only src/main.stet reads or prints anything. Start from src/learner.stet, as this program does if you
 save it in src/:
@@ -153,7 +162,8 @@ The rest is only tested:
 - **Splitting a file into lines and words,** and dropping its comments. That's compared with a plain
   reader on every text of up to five characters, from nine that matter.
 - **That a `#` inside a word is refused.**
-- **That a sound file is accepted, and that a refusal names the right line.**
+- **That a sound file is accepted, and that a refusal names the right line,** or both lines of a
+  clash.
 - **That the command passes on the whole of both files,** and exits with the right code.
 - **All that the command prints,** including the "Can do without help" line, each maneuver's stage and
   the `--history` list. The proofs are about the library's answers, and not the text made from them.

@@ -1,8 +1,9 @@
 // Replays one learner's lesson log. README.md describes the format.
+import system
 import time
 import ./attempt { Attempt, Help, Outcome }
-import ./curriculum { Curriculum, rests_on }
-import ./learner { Learner, is_same_observation }
+import ./curriculum { Curriculum, Problem, rests_on }
+import ./learner { Learner, Refusal, is_same_observation }
 import ./lines { BadLine, Line }
 import ./skill { Effect }
 
@@ -79,7 +80,12 @@ pub fn replay(take school: Curriculum, log: Str) -> Replay fails BadLine {
       :introduction(maneuver) => replayed.learner.introduce(maneuver) catch e {
         fail line.bad("{e}")
       }
-      :attempt(attempt) => replayed.record(line.number, attempt) catch e { fail line.bad("{e}") }
+      :attempt(attempt) => replayed.record(line.number, attempt) catch e {
+        fail line.bad(match e {
+          Refusal(refusal) => replayed.describe_clash(attempt, refusal)
+          Problem(problem) => problem.text()
+        })
+      }
     }
   }
 
@@ -105,6 +111,31 @@ fn Replay.record(edit self, line: Int, attempt: Attempt) {
   // Said here because the search for it is slow otherwise.
   prove @learner.history.values() == if effect == :repeated { had } else { had + [attempt] }
   @steps.push(Step { line, attempt, effect })
+}
+
+// Names the line that a refused attempt clashes with, since the mistake may be in either.
+fn Replay.describe_clash(self, refused: Attempt, refusal: Refusal) -> LogLine {
+  match refusal {
+    :contradicts_earlier_entry => {
+      first = @steps.first_where(step => {
+        step.attempt.maneuver == refused.maneuver and step.attempt.at == refused.at
+      }) else panic("the observation was entered above")
+
+      "line {first.line} says something else about this maneuver at this time"
+    }
+    :out_of_order => {
+      latest = @steps.last_where(step => step.effect != :repeated)
+        else panic("a later attempt was recorded above")
+      at = system.unquoted_line(when(latest.attempt.at))
+      "this attempt happened before the one on line {latest.line}, at {at}"
+    }
+  }
+}
+
+// Writes a time as the log does, with seconds only if it has any.
+pub fn when(moment: Moment) -> Text {
+  clock = "{time.time_of_day(moment)}"
+  "{time.date(moment)} {clock.trim_suffix(":00")}"
 }
 
 fn read_entry(line: Line) -> Entry {

@@ -67,9 +67,19 @@ test "a line that the learner's record refuses is named" {
   expect complaint("2027-01-04 09:00 cluch {each("introduced", "critical unaided")}")
     == "1: the curriculum has no maneuver called cluch"
   expect complaint(first + "2027-01-04 09:00 clutch critical unaided")
-    == "2: an earlier entry says something else about this maneuver at this time"
+    == "2: line 1 says something else about this maneuver at this time"
   expect complaint(first + "2026-01-04 09:10 clutch critical unaided")
-    == "2: this attempt happened before one that's already recorded"
+    == "2: this attempt happened before the one on line 1, at 2027-01-04 09:00"
+}
+
+test "of two later attempts at the same time, the nearer is named" {
+  expect complaint("""
+    2027-01-04 09:00:30 clutch success unaided
+    2027-01-04 09:00:30 mirrors success unaided
+    2027-01-04 09:00:30 clutch success unaided
+    2027-01-04 09:00 clutch critical unaided
+    """)
+    == "4: this attempt happened before the one on line 2, at 2027-01-04 09:00:30"
 }
 
 test "a # inside a word is refused in its turn" {

@@ -1,10 +1,9 @@
 // Explains a replayed log to an instructor.
 import printf
-import time
 import unicode
 import ./curriculum { ManeuverId }
 import ./learner { Learner }
-import ./lesson_log { Replay, Step }
+import ./lesson_log { Replay, Step, when }
 import ./skill { Effect, Skill, Stage }
 
 // Says what the learner can do without help, and then where each maneuver stands and why.
@@ -125,12 +124,6 @@ fn effect_text(effect: Effect) -> Text {
     :demoted(others) => "starts over, and sets back {others.join(", ")}"
     :repeated => "ignored: already entered"
   }
-}
-
-// Writes a time as the log does, with seconds only if it has any.
-fn when(moment: Moment) -> Text {
-  clock = "{time.time_of_day(moment)}"
-  "{time.date(moment)} {clock.trim_suffix(":00")}"
 }
 
 // The names come from a file, and mustn't be able to control the terminal.

@@ -35,3 +35,10 @@ cat once once > log
 expect_count 1 '^turn: practicing$'
 expect_count 1 'Successes that count: 200000 (needs 2)$'
 expect_count 1 'Still to be seen in: dark$'
+
+# A fault with the wrong year at the end of that log names the last attempt that wasn't a repeat.
+echo '2026-01-04 09:00 turn critical unaided' >> log
+status=0
+"$PROGRAM" school log > out 2>&1 || status=$?
+[ "$status" = 1 ] || { echo "expected to exit with 1, but got $status"; exit 1; }
+expect_count 1 'line 400001: this attempt happened before the one on line 200000, at 2027-01-03 07:33:20$'
