@@ -1,17 +1,7 @@
 # Notes
 
 ## Open questions about the spec
-- **Do successes count while a prerequisite isn't independent yet?** The spec says "with the
-  prerequisites already independent". We take the safer reading: they don't, and they aren't saved
-  up for later.
-- **May a school ask for a single success?** The school sets the number, but the spec says
-  "repeated" successes, so a number below 2 is refused.
-- **Does "a prompted attempt never counts" also excuse its mistakes?** We say no. It never counts
-  toward independence, but a failure or a critical fault costs the same with help as without.
-- **What makes two entries the same observation?** We say the same maneuver at the same time. An id
-  would let an entry that's typed again under a new id count twice. But one that's typed again with
-  another time, even `09:00:20` for `09:00`, counts twice now.
-- REVIEWS.md has more cases for the owner to decide, such as dates in the future.
+None.
 
 ## Rules that must always hold
 1. Nobody is called independent at a maneuver without the school's number of successes at it, which
@@ -32,6 +22,12 @@
 11. When an entry is refused for clashing with another, the message names both lines.
 
 ## Other rules
+- A success ahead of a prerequisite doesn't count, and isn't saved for later.
+- A maneuver needs at least 2 successes.
+- A mistake costs the same with help as without.
+- An observation is one maneuver at one time, and entries have no ids. So one that's typed again with
+  another time, even `09:00:20` for `09:00`, is a new one.
+- The library is laid out as a program, with its callers beside it in src/.
 - One bad line in either file means no report at all, since a skipped line might be a critical fault.
 - Any of Unicode's line breaks ends a line, such as a lone CR or U+2028, so that a comment can't hide
   an entry that's shown below it.
@@ -39,7 +35,8 @@
   move to where it costs nothing. Put a late entry in its place in the log. A repeat may be anywhere.
 - `Learner.record` knows of no lines, so its refusals only say which kind of clash it was.
 - Attempts at different maneuvers may have the same time, and are then taken in the order written.
-- Times have no zone, and aren't compared with today's date. An introduction's time isn't used.
+- Times have no zone, and dates aren't compared with the clock.
+- An introduction's time isn't used.
 - An attempt at a maneuver introduces it, so the log needn't. Until then it's "not introduced".
 - A critical fault doesn't change the stage of a maneuver above it that isn't independent.
 - Successes beyond the number needed still count while a condition is missing.

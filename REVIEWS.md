@@ -32,7 +32,10 @@
    Fixed: a `conditions` line below the first maneuver is refused.
 
 ### For the owner to decide
-Each of these was tried, and left as it is. The first three can call a learner independent too soon.
+Each of these was tried, and left as it was. The first three could call a learner independent too soon.
+
+The owner has since decided them all. 2 and 3 are fixed, and the refusal in 4 now names both lines.
+The rest stay as they're built, and NOTES.md has them as rules.
 1. **Should an entry have an id?** A success at `09:00` that's typed again as `09:00:20` counts twice,
    with no warning. So does a form that's sent twice to an app that stamps it with the clock. The
    other way round, two real failures that are both logged at `09:02` cost one success, though the
