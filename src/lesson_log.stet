@@ -5,7 +5,7 @@ import ./attempt { Attempt, Help, Outcome }
 import ./curriculum { Curriculum, Problem, rests_on }
 import ./learner { Learner, Refusal, is_same_observation }
 import ./lines { BadLine, Line }
-import ./skill { Effect }
+import ./skill { Effect, Skill }
 
 // An attempt in the log, and what it did.
 pub data Step { line: Int, attempt: Attempt, effect: Effect }
@@ -93,6 +93,19 @@ pub fn replay(take school: Curriculum, log: Str) -> Replay fails BadLine {
     if line.words.get(3) == "critical" { has_heeded(replayed.learner, line) }
   } by {
     fault_is_heeded(replayed, written.filter(other => not is_introduction(other)), line)
+  }
+
+  prove every skill in replayed.learner.skills {
+    every success in skill.evidence.successes {
+      any line in written { says(line, success) }
+    }
+  } by {
+    success_is_written(
+      replayed,
+      written.filter(other => not is_introduction(other)),
+      skill,
+      success,
+    )
   }
 
   prove every line in written {
@@ -280,4 +293,13 @@ proof fn only_plain_successes_count(replayed: Replay, written: [Line], line: Lin
     prove every condition in attempt.conditions { not curriculum.is_reserved(condition) }
     prove attempt.outcome != :success or attempt.help != :unaided
   }
+}
+
+proof fn success_is_written(replayed: Replay, written: [Line], skill: Skill, success: Attempt) {
+  require are_steps_for(replayed.steps, written)
+  require replayed.learner.skills.has(skill), skill.evidence.successes.has(success)
+  claim any line in written { says(line, success) }
+
+  prove replayed.learner.history.values().has(success)
+  prove any step in replayed.steps { step.attempt == success }
 }
