@@ -13,13 +13,18 @@ None.
 5. A critical fault takes independence away from its maneuver and from all that build on it,
    directly or through others, and changes nothing else.
 6. Nothing from before a critical fault helps to earn back what it set back.
-7. A learner who has met the requirements is independent, and stays so until a critical fault.
+7. A learner who has met the requirements is independent, and stays so until a critical fault or a
+   lapse, in that maneuver or beneath it.
 8. All that a curriculum file lists under a maneuver is required of it, or the file is refused.
 9. No word is dropped from either file unless it's in a comment that is set off from the words
    before it.
 10. A line that says `prompted`, `assisted`, `failure` or `critical` after its maneuver, outside a
     comment, never counts as a success.
 11. When an entry is refused for clashing with another, the message names both lines.
+12. While a maneuver is lapsed, neither it nor anything above it is called independent, and nothing
+    above it is earned or refreshed.
+13. "Good through" is exact: with no further attempts, the maneuver is independent on that day, and
+    not on the next.
 
 ## Other rules
 - A success ahead of a prerequisite doesn't count, and isn't saved for later.
@@ -36,9 +41,9 @@ None.
 - `Learner.record` knows of no lines, so its refusals only say which kind of clash it was.
 - Attempts at different maneuvers may have the same time, and are then taken in the order written.
 - Times have no zone, and dates aren't compared with the clock.
-- An introduction's time isn't used.
+- An introduction's time isn't used, so one that's dated after `--on` is still noted.
 - An attempt at a maneuver introduces it, so the log needn't. Until then it's "not introduced".
-- A critical fault doesn't change the stage of a maneuver above it that isn't independent.
+- A critical fault doesn't change the stage of a maneuver above it that isn't earned.
 - Successes beyond the number needed still count while a condition is missing.
 - Names are matched exactly, case included, and a condition that the curriculum doesn't list is refused.
 - An unknown prerequisite or condition, or too few successes, is reported at the maneuver's heading.
@@ -46,3 +51,12 @@ None.
   and a `#` straight after one is refused.
 - The report keeps the curriculum's order, except that prerequisites written below a maneuver are
   moved ahead of it, in the order that its `builds-on` lists them.
+- A clean success keeps up what's beneath its maneuver, even if a failure or a critical fault at that
+  maneuver later takes the success away.
+- A lapse keeps its first day and cause until the maneuver is restored, whatever limit is met meanwhile.
+- A first refresher success doesn't expire, and is kept if something beneath it lapses.
+- A restored maneuver keeps its "Earned on" line, and its count of failures since then.
+- A lapse through lack of practice isn't an attempt, so it has no line in `--history`.
+- A limit is read as `successes` is, so `+30` and `030` are 30.
+- A mistake in the curriculum is reported ahead of a missing `--on`, and one in the log isn't.
+- "Good through" may be after the year 9999, and then has a year of five digits.
