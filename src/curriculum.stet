@@ -4,6 +4,9 @@ import ./attempt { Help, Outcome }
 // The spec asks for repeated successes, so a single one is never enough.
 pub type SuccessCount = Int where it >= 2
 
+// How many days without practice, or how many ordinary failures, make an earned maneuver lapse.
+pub type Limit = Int where 1 <= it <= 9999
+
 // A maneuver's position in `Curriculum.maneuvers`.
 pub type ManeuverId = Size
 
@@ -12,6 +15,8 @@ pub data Maneuver {
   successes_needed: SuccessCount,
   conditions: List<Text>,
   prerequisites: List<ManeuverId>,
+  lapse_days: Limit? = none,
+  lapse_failures: Limit? = none,
 }
 
 pub type Curriculum {
@@ -38,6 +43,7 @@ pub type Curriculum {
 pub type Problem =
   | defined_twice(Text)
   | too_few_successes(Int)
+  | bad_limit(Int)
   | unknown_maneuver(Text)
   | unknown_condition(Text)
   | reserved_condition(Text)
@@ -47,6 +53,7 @@ pub Problem is Shown {
     match self {
       :defined_twice(name) => "the maneuver {name} is defined twice"
       :too_few_successes(count) => "a maneuver needs at least 2 successes, not {count}"
+      :bad_limit(count) => "a limit is from 1 to 9999, not {count}"
       :unknown_maneuver(name) => "the curriculum has no maneuver called {name}"
       :unknown_condition(name) => "the curriculum has no condition called {name}"
       :reserved_condition(name) =>
@@ -85,6 +92,8 @@ pub fn Curriculum.add(
   successes: Int,
   builds_on: [Text] = [],
   seen_in: [Text] = [],
+  lapse_days: Int? = none,
+  lapse_failures: Int? = none,
 ) {
   claim if fails { identical(self, old self) }
   claim if succeeds { @maneuvers[..@maneuvers.size - 1] == old @maneuvers }
@@ -94,6 +103,8 @@ pub fn Curriculum.add(
   claim succeeds
     == (not (old self).has(name)
       and successes >= 2
+      and (if lapse_days is some(days) { 1 <= days <= 9999 })
+      and (if lapse_failures is some(failures) { 1 <= failures <= 9999 })
       and builds_on.all(prerequisite => (old self).has(prerequisite))
       and seen_in.all(condition => @conditions.has(condition)))
 
@@ -102,6 +113,8 @@ pub fn Curriculum.add(
     @maneuvers.last() is some(added)
       and added.name == name
       and added.successes_needed == successes
+      and added.lapse_days == lapse_days
+      and added.lapse_failures == lapse_failures
       and (every condition: Text { added.conditions.has(condition) == seen_in.has(condition) })
       and every id, other in old @maneuvers {
         added.prerequisites.has(id) == builds_on.has(other.name)
@@ -118,8 +131,23 @@ pub fn Curriculum.add(
   var conditions = List<Text>()
   for condition in seen_in { conditions.push_unique(condition) }
 
+  maneuver = Maneuver {
+    name,
+    successes_needed,
+    conditions,
+    prerequisites,
+    lapse_days: check_limit(lapse_days),
+    lapse_failures: check_limit(lapse_failures),
+  }
+
   @ids[name] = @maneuvers.size
-  @maneuvers.push(Maneuver { name, successes_needed, conditions, prerequisites })
+  @maneuvers.push(maneuver)
+}
+
+fn check_limit(given: Int?) -> Limit? {
+  count = try given
+  limit = Limit.of(count) else fail Problem.bad_limit(count)
+  limit
 }
 
 pub fn Curriculum.id_of(self, name: Str) -> ManeuverId {

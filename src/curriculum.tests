@@ -40,3 +40,15 @@ test "a requirement that's listed twice is kept once" {
   expect school.maneuvers[school.id_of("parking")]
     == Maneuver { name: "parking", successes_needed: 3, conditions: ["dark"], prerequisites: [1] }
 }
+
+test "a limit is from 1 to 9999" {
+  var school = diamond()
+  bad = each(-1, 0, 10_000)
+  expect school.add("parking", 2, lapse_days: bad) fails :bad_limit(bad)
+  expect school.add("parking", 2, lapse_days: 1, lapse_failures: bad) fails :bad_limit(bad)
+  expect school.maneuvers == diamond().maneuvers
+
+  school.add("parking", 2, lapse_days: 9999, lapse_failures: 1)
+  parking = school.maneuvers[school.id_of("parking")]
+  expect parking.lapse_days == 9999 and parking.lapse_failures == 1
+}

@@ -1,6 +1,6 @@
 // Reads a curriculum from text. README.md describes the format.
 import graph
-import ./curriculum { Curriculum, Maneuver }
+import ./curriculum { Curriculum, Limit, Maneuver }
 import ./lines { BadLine, Line }
 
 // A maneuver as it's written, before its prerequisites have been looked up.
@@ -11,6 +11,8 @@ data Draft {
   successes: Int? = none,
   builds_on: List<Text> = [],
   seen_in: List<Text> = [],
+  lapse_days: Limit? = none,
+  lapse_failures: Limit? = none,
 }
 
 pub fn read(text: Str) -> Curriculum fails BadLine {
@@ -162,7 +164,9 @@ fn build(conditions: [Text], drafts: [Draft]) -> Curriculum fails BadLine {
     draft = drafts[index]
     successes = draft.successes
       else fail draft.line.bad("the maneuver {draft.name} has no line for its successes")
-    school.add(draft.name, successes, draft.builds_on, draft.seen_in) catch problem {
+    school.add(
+      draft.name, successes, draft.builds_on, draft.seen_in, draft.lapse_days, draft.lapse_failures,
+    ) catch problem {
       fail draft.line.bad(problem.text())
     }
   }
@@ -181,8 +185,24 @@ fn Draft.add_requirement(edit self, line: Line) {
     }
     ["builds-on", _, ..] => @builds_on.extend(line.words[1..])
     ["seen-in", _, ..] => @seen_in.extend(line.words[1..])
+    ["lapse-days", ..] => @lapse_days = @read_limit(line, @lapse_days)
+    ["lapse-failures", ..] => @lapse_failures = @read_limit(line, @lapse_failures)
     else => fail line.bad("expected successes and a number, or builds-on or seen-in and names")
   }
+}
+
+// `earlier` is the limit of the same kind that the maneuver already has.
+fn Draft.read_limit(self, line: Line, earlier: Limit?) -> Limit {
+  keyword = line.words[0]
+  if earlier is not none {
+    fail line.bad("the maneuver {@name} already has its {keyword}")
+  }
+
+  if line.words is [_, word] and word.to_int() is some(count) and Limit.of(count) is some(limit) {
+    return limit
+  }
+
+  fail line.bad("expected {keyword} and a whole number from 1 to 9999")
 }
 
 // Returns the drafts' positions, with each prerequisite moved ahead of what builds on it.

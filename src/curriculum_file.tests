@@ -67,3 +67,40 @@ test "a circle of prerequisites is shown" {
   expect complaint("maneuver a\nbuilds-on b\nmaneuver b\nbuilds-on c\nmaneuver c\nbuilds-on b")
     == `3: the maneuver b builds on itself: "b -> c -> b"`
 }
+
+test "a maneuver may have either limit, or both" {
+  school = read("""
+    maneuver a
+      lapse-failures 9999
+      successes 2
+      lapse-days 1
+    maneuver b
+      successes 2
+      lapse-days 30
+    maneuver c
+      successes 2
+      lapse-failures 3
+    maneuver d
+      successes 2
+    """)
+  expect school.maneuvers.map(m => m.lapse_days) == [1, 30, none, none]
+  expect school.maneuvers.map(m => m.lapse_failures) == [9999, none, 3, none]
+}
+
+test "a bad limit is refused at its own line" {
+  keyword = each("lapse-days", "lapse-failures")
+  bad = each("", "0", "-1", "10000", "1.5", "ten", "1,000", "30 days", "99999999999999999999")
+  expect complaint("maneuver a\n{keyword} {bad}\nsuccesses 2")
+    == "2: expected {keyword} and a whole number from 1 to 9999"
+}
+
+test "a second limit of one kind is refused, even if it's the same" {
+  keyword = each("lapse-days", "lapse-failures")
+  expect complaint("maneuver a\n{keyword} 3\nsuccesses 2\n{keyword} {each(3, 4)}")
+    == "4: the maneuver a already has its {keyword}"
+}
+
+test "a limit belongs under a maneuver" {
+  expect complaint("lapse-days 30\nmaneuver a\nsuccesses 2")
+    == "1: expected conditions or maneuver, and then a name"
+}
