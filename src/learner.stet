@@ -126,7 +126,7 @@ pub fn Learner.independent_maneuvers(self) -> List<Text> {
   names
 }
 
-// The maneuver's direct prerequisites that aren't independent yet.
+// The maneuver's direct prerequisites that aren't independent.
 pub fn Learner.waiting_for(self, id: ManeuverId) -> List<ManeuverId> {
   claim every other: ManeuverId {
     result.has(other)
@@ -222,10 +222,26 @@ pub fn Learner.record(edit self, attempt: Attempt) -> Effect {
   @history[(id, attempt.at)] = attempt
   @latest = attempt.at
 
-  match attempt.outcome {
+  effect: Effect = match attempt.outcome {
     :success => @skills[id].succeed(@curriculum.maneuvers[id], attempt, is_ready)
-    :failure => @skills[id].stumble()
+    :failure => @skills[id].stumble(@curriculum.maneuvers[id], attempt)
     :critical => :demoted(demote(edit @skills, @curriculum, id, attempt))
+  }
+
+  if effect is :lapsed { update_holds(edit @skills, @curriculum) }
+  effect
+}
+
+// Each earned maneuver that isn't lapsed is on hold, unless all beneath it are independent.
+fn update_holds(edit skills: [Skill], curriculum: Curriculum) {
+  require skills.size == curriculum.maneuvers.size
+
+  // Prerequisites come first, so one pass reaches the indirect ones too.
+  for id, maneuver in curriculum.maneuvers {
+    if skills[id].stage is :independent | :on_hold {
+      is_ready = maneuver.prerequisites.all(other => skills[other].stage == :independent)
+      skills[id].stage = if is_ready { :independent } else { :on_hold }
+    }
   }
 }
 
@@ -364,6 +380,9 @@ pub spec fn Learner.is_told_by(
         others.has(maneuver.name)
           == (id != own and has_lost_successes(@skills[id], before.skills[id]))
       }
+    :still_on_hold => was.stage == :on_hold and now.stage == :on_hold
+    :lapsed => was.stage != :lapsed and now.stage == :lapsed
+    :still_lapsed => was.stage == :lapsed and identical(now, was)
     :repeated => false
   }
 }

@@ -222,3 +222,74 @@ test "different maneuvers can be seen at the same time" {
   expect learner.record(seen(1, "clutch")) == :counted
   expect learner.record(seen(1, "mirrors")) == :counted
 }
+
+// A learner who has earned mirrors, junction, roundabout and parking by minute 8, and is halfway to
+// merging.
+fn lapsing_learner() -> Learner {
+  var school = Curriculum.new(["dark"])
+  school.add("mirrors", 2, lapse_failures: 2)
+  school.add("junction", 2, builds_on: ["mirrors"], lapse_failures: 3)
+  school.add("roundabout", 2, builds_on: ["junction"])
+  school.add("parking", 2)
+  school.add("merging", 2, builds_on: ["mirrors"], lapse_failures: 1)
+
+  var learner = Learner.new(school)
+  for at, name in ["mirrors", "junction", "roundabout", "parking"] {
+    learner.earn(name, from: at * 2)
+  }
+
+  expect learner.record(seen(8, "merging")) == :counted
+  learner
+}
+
+fn Learner.stages(self) -> List<Stage> { @skills.map(skill => skill.stage) }
+
+fn Learner.lapse_mirrors(edit self, from: Int) {
+  expect @record(seen(from, "mirrors", :failure, :assisted)) == :still_independent
+  expect @record(seen(from + 1, "mirrors", :failure)) == :lapsed
+}
+
+test "too many failures lapse a maneuver, and put the earned ones above it on hold" {
+  var learner = lapsing_learner()
+  learner.lapse_mirrors(from: 10)
+  expect learner.stages() == [:lapsed, :on_hold, :on_hold, :independent, :practicing]
+  expect learner.independent_maneuvers() == ["parking"]
+  expect learner.record(seen(12, "merging")) == :too_early
+  expect learner.skill("merging") == lapsing_learner().skill("merging")
+}
+
+test "only a maneuver's own clean success starts its failures again" {
+  var learner = lapsing_learner()
+  expect learner.record(seen(10, "mirrors", :failure)) == :still_independent
+  expect learner.record(seen(11, "mirrors")) == :still_independent
+  expect learner.record(seen(12, "mirrors", :failure)) == :still_independent
+  expect learner.record(seen(12, "mirrors", :failure)) == :repeated
+  expect learner.record(seen(13, "mirrors", help: :prompted)) == :still_independent
+  expect learner.record(seen(14, "junction")) == :still_independent
+  expect learner.record(seen(15, "mirrors", :failure)) == :lapsed
+}
+
+test "a maneuver that isn't earned can't lapse" {
+  var learner = lapsing_learner()
+  expect learner.record(seen(10, "merging", :failure)) == :canceled(minute(8))
+  expect learner.record(seen(11, "merging", :failure)) == :nothing_to_cancel
+  learner.earn("merging", from: 12)
+}
+
+test "failures go on counting while a maneuver is on hold, and its successes aren't clean" {
+  var learner = lapsing_learner()
+  expect learner.record(seen(9, "junction", :failure)) == :still_independent
+  learner.lapse_mirrors(from: 10)
+  expect learner.record(seen(12, "junction", :failure)) == :still_on_hold
+  expect learner.record(seen(13, "junction")) == :still_on_hold
+  expect learner.record(seen(14, "junction", :failure)) == :lapsed
+  expect learner.stages() == [:lapsed, :lapsed, :on_hold, :independent, :practicing]
+}
+
+test "a critical fault treats what's lapsed or on hold as if it were independent" {
+  var learner = lapsing_learner(), unlapsed = lapsing_learner()
+  learner.lapse_mirrors(from: 10)
+  fault = seen(12, "mirrors", :critical)
+  expect learner.record(fault) == unlapsed.record(fault)
+  expect learner.skills == unlapsed.skills
+}

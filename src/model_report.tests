@@ -96,6 +96,9 @@ pub fn expected_row(entry: Logged, order: [Text]) -> Text {
     :canceled(at) => "cancels the success on {short_time(at)}"
     :nothing_to_cancel => "no success to cancel"
     :still_independent => "still independent"
+    :still_on_hold => "still on hold"
+    :lapsed => "one failure too many: lapses"
+    :still_lapsed => "still lapsed"
     :demoted([]) => "starts over"
     :demoted(others) =>
       "starts over, and sets back {order.filter(name => others.has(name)).join(", ")}"

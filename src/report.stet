@@ -2,9 +2,10 @@
 import printf
 import unicode
 import ./curriculum { ManeuverId }
+import ./day { day_text }
 import ./learner { Learner }
 import ./lesson_log { Replay, Step, when }
-import ./skill { Effect, Skill, Stage }
+import ./skill { Cause, Effect, Skill, Stage }
 
 // Says what the learner can do without help, and then where each maneuver stands and why.
 pub fn standings(replay: Replay) -> Text {
@@ -19,7 +20,7 @@ pub fn standings(replay: Replay) -> Text {
     steps = steps_by_maneuver.get(maneuver.name) else []
     lines.push("")
     lines.push("{maneuver.name}: {stage_name(skill.stage)}")
-    reasons = if skill.stage == :independent { earned(skill, steps) } else { needs(learner, id) }
+    reasons = if skill.stage.is_earned() { earned(learner, id, steps) } else { needs(learner, id) }
     for reason in reasons + left_out(skill, steps) { lines.push("  {reason}") }
   }
 
@@ -31,19 +32,28 @@ table stage_name(stage: Stage) -> Str {
   :introduced     => "introduced"
   :practicing     => "practicing"
   :independent    => "independent"
+  :lapsed         => "lapsed"
+  :on_hold        => "on hold"
 }
 
-fn earned(skill: Skill, steps: [Step]) -> List<Text> {
+table cause_name(cause: Cause) -> Str { :failures => "failures" }
+
+fn earned(learner: Learner, id: ManeuverId, steps: [Step]) -> List<Text> {
+  skill = learner.skills[id]
   last = skill.evidence.successes.last() else panic("independence takes successes")
   var lines: List<Text> = [
     "Earned on {when(last.at)}, with {skill.evidence.successes.size} successes",
   ]
 
-  // These cost nothing, but an instructor would want to know of them.
+  if skill.lapse is some(lapse) {
+    lines.push("Lapsed on {day_text(lapse.day)}, through {cause_name(lapse.cause)}")
+  }
+
+  if waiting(learner, id) is some(line) { lines.push(line) }
+
+  // These may have cost nothing, but an instructor would want to know of them.
   failures = steps.count(step => {
-    step.effect == :still_independent
-      and step.attempt.outcome == :failure
-      and step.attempt.at > last.at
+    step.effect != :repeated and step.attempt.outcome == :failure and step.attempt.at > last.at
   })
 
   if failures > 0 { lines.push("Ordinary failures since then: {failures}") }
@@ -59,13 +69,17 @@ fn needs(learner: Learner, id: ManeuverId) -> List<Text> {
     lines.push("Set back by the critical fault in {fault.maneuver} on {when(fault.at)}")
   }
 
-  waiting_for = learner.waiting_for(id).map(other => maneuvers[other].name)
-  if not waiting_for.is_empty() { lines.push("Waiting for: {waiting_for.join(", ")}") }
+  if waiting(learner, id) is some(line) { lines.push(line) }
 
   lines.push("Successes that count: {skill.evidence.successes.size} (needs {needed})")
   missing = skill.missing_conditions(maneuvers[id])
   if not missing.is_empty() { lines.push("Still to be seen in: {missing.join(", ")}") }
   lines
+}
+
+fn waiting(learner: Learner, id: ManeuverId) -> Text? {
+  names = learner.waiting_for(id).map(other => learner.curriculum.maneuvers[other].name)
+  if names.is_empty() { none } else { "Waiting for: {names.join(", ")}" }
 }
 
 // Accounts for the successes and entries that the instructor might have expected to count.
@@ -120,6 +134,9 @@ fn effect_text(effect: Effect) -> Text {
     :canceled(at) => "cancels the success on {when(at)}"
     :nothing_to_cancel => "no success to cancel"
     :still_independent => "still independent"
+    :still_on_hold => "still on hold"
+    :lapsed => "one failure too many: lapses"
+    :still_lapsed => "still lapsed"
     :demoted(others) if others.is_empty() => "starts over"
     :demoted(others) => "starts over, and sets back {others.join(", ")}"
     :repeated => "ignored: already entered"

@@ -97,3 +97,46 @@ test "the history says what each attempt did" {
 
     """
 }
+
+const lapsing_school = """
+  maneuver clutch
+    successes 2
+    lapse-failures 2
+  maneuver hill-start
+    successes 2
+    builds-on clutch
+  """
+
+const lapsing_log = """
+  2027-01-04 09:00 clutch success unaided
+  2027-01-04 09:01 clutch success unaided
+  2027-01-04 09:02 hill-start success unaided
+  2027-01-04 09:03 hill-start success unaided
+  2027-01-05 09:00 clutch failure unaided
+  2027-01-06 09:00 clutch failure prompted
+  2027-01-07 09:00 clutch failure unaided
+  2027-01-07 09:01 clutch success prompted
+  2027-01-07 09:02 hill-start success unaided
+  2027-01-07 09:03 hill-start failure unaided
+  """
+
+fn replayed_with_limits(log: Str) -> Replay {
+  lesson_log.replay(curriculum_file.read(lapsing_school), log)
+}
+
+test "a maneuver that's lapsed or on hold is tallied as an independent one is" {
+  expect standings(replayed_with_limits(lapsing_log)) == """
+    Can do without help: nothing yet
+
+    clutch: lapsed
+      Earned on 2027-01-04 09:01, with 2 successes
+      Lapsed on 2027-01-06, through failures
+      Ordinary failures since then: 3
+
+    hill-start: on hold
+      Earned on 2027-01-04 09:03, with 2 successes
+      Waiting for: clutch
+      Ordinary failures since then: 1
+
+    """
+}

@@ -1,14 +1,29 @@
 // Where a learner stands at one maneuver, and how an attempt at it changes that.
 import ./attempt { Attempt }
 import ./curriculum { Maneuver }
+import ./day { Day, day_of }
 import ./evidence { Evidence }
 
-pub type Stage = not_introduced | introduced | practicing | independent
+pub type Stage =
+  | not_introduced
+  | introduced
+  | practicing
+  | independent
+  | lapsed   // Earned, but it has met one of its limits since.
+  | on_hold  // Earned, but something beneath it is lapsed.
+
+pub fn Stage.is_earned(self) -> Bool { self is :independent | :lapsed | :on_hold }
+
+pub type Cause = failures
+
+pub data Lapse { day: Day, cause: Cause }
 
 pub data Skill {
   stage: Stage = :not_introduced,
   evidence: Evidence = Evidence.new(),
   setback: Attempt? = none,  // The critical fault that it has yet to recover from.
+  failures: Size = 0,        // Those that count toward the maneuver's `lapse_failures`.
+  lapse: Lapse? = none,
 }
 
 // What an attempt did to the learner's standing.
@@ -20,6 +35,9 @@ pub type Effect =
   | canceled(Moment)  // A failure, which canceled the success at that time.
   | nothing_to_cancel  // A failure while no success counted.
   | still_independent  // A success or a failure at a maneuver that was already independent.
+  | still_on_hold  // A success or a failure at a maneuver that stays on hold.
+  | lapsed  // A failure that met the maneuver's limit.
+  | still_lapsed  // A success or a failure that does nothing to a lapsed maneuver.
   | demoted(List<Text>)  // A critical fault, and the other maneuvers that lost successes to it.
   | repeated  // An observation that was already recorded, which changes nothing.
 
@@ -44,7 +62,12 @@ pub fn Skill.introduce(edit self) {
 
 // `is_ready` says whether all that the maneuver builds on is independent.
 pub fn Skill.succeed(edit self, maneuver: Maneuver, attempt: Attempt, is_ready: Bool) -> Effect {
-  if @stage == :independent { return :still_independent }
+  if @stage.is_earned() {
+    if attempt.help != :unaided or not is_ready or @stage == :lapsed { return unchanged(@stage) }
+    @failures = 0
+    return :still_independent
+  }
+
   @stage = :practicing
   if attempt.help != :unaided { return :helped }
   if not is_ready { return :too_early }
@@ -56,12 +79,34 @@ pub fn Skill.succeed(edit self, maneuver: Maneuver, attempt: Attempt, is_ready: 
   :earned
 }
 
-// An ordinary failure cancels the latest success that counts, until independence is earned.
-pub fn Skill.stumble(edit self) -> Effect {
-  if @stage == :independent { return :still_independent }
+// An ordinary failure cancels the latest success that counts, until independence is earned. After
+// that, it counts toward a lapse.
+pub fn Skill.stumble(edit self, maneuver: Maneuver, attempt: Attempt) -> Effect {
+  if @stage == :lapsed { return :still_lapsed }
+  if @stage.is_earned() {
+    limit = maneuver.lapse_failures else return unchanged(@stage)
+    @failures += 1
+    if @failures < limit { return unchanged(@stage) }
+    @lapse_on(day_of(attempt.at), :failures)
+    return :lapsed
+  }
+
   @stage = :practicing
   success = @evidence.cancel_latest() else return :nothing_to_cancel
   :canceled(success.at)
+}
+
+// The effect of an attempt that leaves an earned maneuver at its stage.
+table unchanged(stage: Stage) -> Effect {
+  :lapsed  => :still_lapsed
+  :on_hold => :still_on_hold
+  else     => :still_independent
+}
+
+fn Skill.lapse_on(edit self, day: Day, cause: Cause) {
+  @stage = :lapsed
+  @failures = 0
+  @lapse = Lapse { day, cause }
 }
 
 // A critical fault at this very maneuver means that it has to be learned again from the start.
@@ -70,7 +115,7 @@ pub fn Skill.start_over(edit self, fault: Attempt) {
 }
 
 // A critical fault at something that this maneuver builds on costs it its successes, and with them
-// its independence. Returns false if it had none to lose.
+// its independence or its lapse. Returns false if it had none to lose.
 pub fn Skill.lose_support(edit self, fault: Attempt) -> Bool {
   if @evidence.successes.is_empty() { return false }
   self = Skill { stage: :practicing, setback: fault }
