@@ -228,7 +228,7 @@ pub fn Learner.record(edit self, attempt: Attempt) -> Effect {
     :critical => :demoted(demote(edit @skills, @curriculum, id, attempt))
   }
 
-  if effect is :lapsed { update_holds(edit @skills, @curriculum) }
+  if effect is :lapsed | :restored { update_holds(edit @skills, @curriculum) }
   effect
 }
 
@@ -383,6 +383,8 @@ pub spec fn Learner.is_told_by(
     :still_on_hold => was.stage == :on_hold and now.stage == :on_hold
     :lapsed => was.stage != :lapsed and now.stage == :lapsed
     :still_lapsed => was.stage == :lapsed and identical(now, was)
+    :refreshing | :refresher_canceled(_) => was.stage == :lapsed and now.stage == :lapsed
+    :restored => was.stage == :lapsed and now.stage == :independent
     :repeated => false
   }
 }

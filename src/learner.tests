@@ -289,7 +289,44 @@ test "failures go on counting while a maneuver is on hold, and its successes are
 test "a critical fault treats what's lapsed or on hold as if it were independent" {
   var learner = lapsing_learner(), unlapsed = lapsing_learner()
   learner.lapse_mirrors(from: 10)
-  fault = seen(12, "mirrors", :critical)
+  expect learner.record(seen(12, "mirrors")) == :refreshing
+  fault = seen(13, "mirrors", :critical)
   expect learner.record(fault) == unlapsed.record(fault)
   expect learner.skills == unlapsed.skills
+  learner.earn("mirrors", from: 14)
+}
+
+test "two clean successes restore a lapsed maneuver, and those on hold return with it" {
+  var learner = lapsing_learner()
+  learner.lapse_mirrors(from: 10)
+  expect learner.record(seen(12, "mirrors")) == :refreshing
+  expect learner.record(seen(12, "mirrors")) == :repeated
+  expect learner.record(seen(13, "mirrors", help: :prompted)) == :still_lapsed
+  expect learner.record(seen(14, "mirrors")) == :restored
+  expect learner.skills == lapsing_learner().skills
+  expect learner.record(seen(15, "merging")) == :earned
+}
+
+test "a failure between two refresher successes cancels the first" {
+  var learner = lapsing_learner()
+  learner.lapse_mirrors(from: 10)
+  expect learner.record(seen(12, "mirrors")) == :refreshing
+  expect learner.record(seen(13, "mirrors", :failure, each(Help.all)))
+    == :refresher_canceled(minute(12))
+  expect learner.record(seen(14, "mirrors", :failure)) == :still_lapsed
+  expect learner.record(seen(15, "mirrors")) == :refreshing
+  expect learner.record(seen(16, "mirrors")) == :restored
+}
+
+test "a lapsed maneuver can't be refreshed while one beneath it is lapsed" {
+  var learner = lapsing_learner()
+  for at in 10..13 { _ = learner.record(seen(at, "junction", :failure)) }
+  expect learner.record(seen(13, "junction")) == :refreshing
+  learner.lapse_mirrors(from: 14)
+  expect learner.record(seen(16, "junction")) == :still_lapsed
+
+  for at in 17..19 { _ = learner.record(seen(at, "mirrors")) }
+  expect learner.stages() == [:independent, :lapsed, :on_hold, :independent, :practicing]
+  expect learner.record(seen(19, "junction")) == :restored
+  expect learner.skills == lapsing_learner().skills
 }

@@ -393,3 +393,43 @@ test "an entry that clashes with another, anywhere in a log, is named with it" (
   log_text = saved(edit rng, sample.log[..at] + [line] + sample.log[at..])
   expect_answer(school_text, log_text, refusal("lessons", at + 1, message))
 }
+
+test "a lapse through failures needs no day" with scenarios {
+  school_text = """
+    maneuver mirrors
+      successes 2
+      lapse-failures 2
+    maneuver junction
+      successes 2
+      builds-on mirrors
+    """
+  log_text = """
+    2027-01-04 09:00 mirrors success unaided
+    2027-01-04 09:10 mirrors success unaided
+    2027-01-04 09:20 junction success unaided
+    2027-01-05 09:00 mirrors failure unaided
+    2027-01-05 09:10 mirrors success unaided
+    2027-01-06 09:00 mirrors failure assisted
+    2027-01-06 09:10 mirrors success prompted
+    2027-01-06 09:20 junction success unaided
+    2027-01-07 09:00 mirrors failure unaided
+    2027-01-08 09:00 mirrors success unaided
+    2027-01-08 09:10 mirrors failure prompted
+    2027-01-08 09:20 mirrors success unaided
+    """
+  stdout = """
+    Can do without help: nothing yet
+
+    mirrors: lapsed
+      Earned on 2027-01-04 09:10, with 2 successes
+      Lapsed on 2027-01-07, through failures
+      Refresher successes: 1 (needs 2)
+      Ordinary failures since then: 4
+
+    junction: on hold
+      Earned on 2027-01-06 09:20, with 2 successes
+      Waiting for: mirrors
+
+    """
+  expect_answer(school_text, log_text, CommandResult { stdout })
+}

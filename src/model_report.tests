@@ -99,6 +99,9 @@ pub fn expected_row(entry: Logged, order: [Text]) -> Text {
     :still_on_hold => "still on hold"
     :lapsed => "one failure too many: lapses"
     :still_lapsed => "still lapsed"
+    :refreshing => "counts toward refreshing it"
+    :refresher_canceled(at) => "cancels the refresher success on {short_time(at)}"
+    :restored => "counts toward refreshing it, and restores it"
     :demoted([]) => "starts over"
     :demoted(others) =>
       "starts over, and sets back {order.filter(name => others.has(name)).join(", ")}"

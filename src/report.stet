@@ -50,6 +50,9 @@ fn earned(learner: Learner, id: ManeuverId, steps: [Step]) -> List<Text> {
   }
 
   if waiting(learner, id) is some(line) { lines.push(line) }
+  if skill.lapse is some(lapse) {
+    lines.push("Refresher successes: {if lapse.refresher is none { 0 } else { 1 }} (needs 2)")
+  }
 
   // These may have cost nothing, but an instructor would want to know of them.
   failures = steps.count(step => {
@@ -137,6 +140,9 @@ fn effect_text(effect: Effect) -> Text {
     :still_on_hold => "still on hold"
     :lapsed => "one failure too many: lapses"
     :still_lapsed => "still lapsed"
+    :refreshing => "counts toward refreshing it"
+    :refresher_canceled(at) => "cancels the refresher success on {when(at)}"
+    :restored => "counts toward refreshing it, and restores it"
     :demoted(others) if others.is_empty() => "starts over"
     :demoted(others) => "starts over, and sets back {others.join(", ")}"
     :repeated => "ignored: already entered"

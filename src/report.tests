@@ -131,6 +131,7 @@ test "a maneuver that's lapsed or on hold is tallied as an independent one is" {
     clutch: lapsed
       Earned on 2027-01-04 09:01, with 2 successes
       Lapsed on 2027-01-06, through failures
+      Refresher successes: 0 (needs 2)
       Ordinary failures since then: 3
 
     hill-start: on hold
@@ -139,4 +140,27 @@ test "a maneuver that's lapsed or on hold is tallied as an independent one is" {
       Ordinary failures since then: 1
 
     """
+}
+
+test "the history says which attempts lapse a maneuver, refresh it and restore it" {
+  log = """
+    {lapsing_log}
+    2027-01-08 09:00 clutch success unaided
+    2027-01-08 09:01 clutch failure unaided
+    2027-01-08 09:02 clutch success unaided
+    2027-01-08 09:03 clutch success unaided
+    """
+  expect history(replayed_with_limits(log)).ends_with("""
+    line 5   2027-01-05 09:00  clutch      failure  still independent
+    line 6   2027-01-06 09:00  clutch      failure  one failure too many: lapses
+    line 7   2027-01-07 09:00  clutch      failure  still lapsed
+    line 8   2027-01-07 09:01  clutch      success  still lapsed
+    line 9   2027-01-07 09:02  hill-start  success  still on hold
+    line 10  2027-01-07 09:03  hill-start  failure  still on hold
+    line 11  2027-01-08 09:00  clutch      success  counts toward refreshing it
+    line 12  2027-01-08 09:01  clutch      failure  cancels the refresher success on 2027-01-08 09:00
+    line 13  2027-01-08 09:02  clutch      success  counts toward refreshing it
+    line 14  2027-01-08 09:03  clutch      success  counts toward refreshing it, and restores it
+
+    """)
 }

@@ -16,7 +16,11 @@ pub fn Stage.is_earned(self) -> Bool { self is :independent | :lapsed | :on_hold
 
 pub type Cause = failures
 
-pub data Lapse { day: Day, cause: Cause }
+pub data Lapse {
+  day: Day,
+  cause: Cause,
+  refresher: Moment? = none,  // The first of the two clean successes that restore the maneuver.
+}
 
 pub data Skill {
   stage: Stage = :not_introduced,
@@ -38,6 +42,9 @@ pub type Effect =
   | still_on_hold  // A success or a failure at a maneuver that stays on hold.
   | lapsed  // A failure that met the maneuver's limit.
   | still_lapsed  // A success or a failure that does nothing to a lapsed maneuver.
+  | refreshing  // A success, which is the first toward restoring a lapsed maneuver.
+  | refresher_canceled(Moment)  // A failure, which canceled the refresher success at that time.
+  | restored  // A success that made a lapsed maneuver independent again.
   | demoted(List<Text>)  // A critical fault, and the other maneuvers that lost successes to it.
   | repeated  // An observation that was already recorded, which changes nothing.
 
@@ -63,9 +70,8 @@ pub fn Skill.introduce(edit self) {
 // `is_ready` says whether all that the maneuver builds on is independent.
 pub fn Skill.succeed(edit self, maneuver: Maneuver, attempt: Attempt, is_ready: Bool) -> Effect {
   if @stage.is_earned() {
-    if attempt.help != :unaided or not is_ready or @stage == :lapsed { return unchanged(@stage) }
-    @failures = 0
-    return :still_independent
+    if attempt.help != :unaided or not is_ready { return unchanged(@stage) }
+    return @keep_up(attempt)
   }
 
   @stage = :practicing
@@ -79,10 +85,28 @@ pub fn Skill.succeed(edit self, maneuver: Maneuver, attempt: Attempt, is_ready: 
   :earned
 }
 
+// A clean success at an earned maneuver clears its failures, or goes toward restoring it.
+fn Skill.keep_up(edit self, success: Attempt) -> Effect {
+  @failures = 0
+  edit lapse = @lapse else return :still_independent
+  if lapse.refresher is none {
+    lapse.refresher = success.at
+    return :refreshing
+  }
+
+  @stage = :independent
+  @lapse = none
+  :restored
+}
+
 // An ordinary failure cancels the latest success that counts, until independence is earned. After
-// that, it counts toward a lapse.
+// that, it counts toward a lapse, or cancels a refresher success.
 pub fn Skill.stumble(edit self, maneuver: Maneuver, attempt: Attempt) -> Effect {
-  if @stage == :lapsed { return :still_lapsed }
+  if edit @lapse is some(lapse) {
+    refresher = lapse.refresher.take() else return :still_lapsed
+    return :refresher_canceled(refresher)
+  }
+
   if @stage.is_earned() {
     limit = maneuver.lapse_failures else return unchanged(@stage)
     @failures += 1
