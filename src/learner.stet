@@ -1,6 +1,7 @@
 // One learner's progress through a curriculum. This is the library's main module.
 import ./attempt { Attempt }
 import ./curriculum { Curriculum, Maneuver, ManeuverId, rests_on }
+import ./day { Day, day_of }
 import ./skill { Effect, Skill }
 
 pub type Learner {
@@ -8,6 +9,7 @@ pub type Learner {
   pub readonly skills: List<Skill>,  // One for each maneuver, by its id.
   pub readonly history: Map<(ManeuverId, Moment), Attempt> = Map(),  // In the order recorded.
   pub readonly latest: Moment? = none,
+  pub readonly today: Day? = none,  // The day that `skills` is for.
 }
   claim @skills.size == @curriculum.maneuvers.size
 
@@ -80,6 +82,8 @@ pub type Refusal =
   | contradicts_earlier_entry
   // Taken now, a success from before a critical fault would pass for fresh evidence.
   | out_of_order
+  // What has happened since that day can't be undone.
+  | day_is_past
 
 pub Refusal is Shown {
   fn text(self) -> LogLine {
@@ -87,6 +91,7 @@ pub Refusal is Shown {
       :contradicts_earlier_entry =>
         "an earlier entry says something else about this maneuver at this time"
       :out_of_order => "this attempt happened before one that's already recorded"
+      :day_is_past => "the learner's standings are already for a later day"
     }
   }
 }
@@ -152,6 +157,19 @@ pub fn Learner.introduce(edit self, maneuver: Str) {
   @skills[@curriculum.id_of(maneuver)].introduce()
 }
 
+// The learner as they stand at the end of `day`, if they make no further attempts. The caller's own
+// Learner is left as it was, so it can still take attempts from before that day.
+pub fn Learner.as_of(take self, day: Day) -> Learner {
+  var later = self
+  later.advance_to(day)
+  later
+}
+
+fn Learner.advance_to(edit self, day: Day) {
+  if @today is some(today) and day < today { fail Refusal.day_is_past }
+  @today = day
+}
+
 // Records an attempt, and says what it did. Attempts have to come in the order that they happened,
 // apart from repeats. One that's refused changes nothing.
 pub fn Learner.record(edit self, attempt: Attempt) -> Effect {
@@ -215,6 +233,7 @@ pub fn Learner.record(edit self, attempt: Attempt) -> Effect {
 
   if @latest is some(latest) and attempt.at < latest { fail Refusal.out_of_order }
 
+  @advance_to(day_of(attempt.at))
   is_ready = @waiting_for(id).is_empty()
 
   // A success that's about to count can't tie with a fault at or beneath its maneuver.

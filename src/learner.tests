@@ -330,3 +330,20 @@ test "a lapsed maneuver can't be refreshed while one beneath it is lapsed" {
   expect learner.record(seen(19, "junction")) == :restored
   expect learner.skills == lapsing_learner().skills
 }
+
+const minutes_per_day = 1440
+
+test "asking about a later day leaves the learner open to attempts from before it" {
+  var learner = new_learner()
+  expect learner.record(seen(0, "clutch")) == :counted
+  var later = learner.as_of(5)
+  expect later.record(seen(minutes_per_day, "clutch")) fails Refusal.day_is_past
+  expect learner.record(seen(minutes_per_day, "clutch")) == :earned
+}
+
+test "there are no standings for a day before the latest attempt" {
+  var learner = new_learner()
+  learner.earn("clutch", from: minutes_per_day - 1)
+  expect learner.as_of(0) fails Refusal.day_is_past
+  expect learner.as_of(1).skills == learner.skills
+}

@@ -3,6 +3,7 @@ import system
 import time
 import ./attempt { Attempt, Help, Outcome }
 import ./curriculum { Curriculum, Problem, rests_on }
+import ./day { day_of }
 import ./learner { Learner, Refusal, is_same_observation }
 import ./lines { BadLine, Line }
 import ./skill { Effect, Skill }
@@ -10,7 +11,11 @@ import ./skill { Effect, Skill }
 // An attempt in the log, and what it did.
 pub data Step { line: Int, attempt: Attempt, effect: Effect }
 
-pub type Replay { pub readonly learner: Learner, pub readonly steps: List<Step> = [] }
+pub type Replay {
+  pub readonly learner: Learner,
+  pub readonly steps: List<Step> = [],
+  pub readonly on: time.Date? = none,  // The day that the standings were asked for.
+}
   // The learner was given the steps' attempts, in order, and no others.
   claim @learner.history.values()
     == @steps.filter(step => step.effect != :repeated).map(step => step.attempt)
@@ -27,8 +32,8 @@ type Entry = introduction(maneuver: Text) | attempt(Attempt)
 
 // A bad line fails the whole replay, because the one that's skipped might be a critical fault.
 // Nor are the lines sorted, since a fault with a mistyped date would move to where it costs
-// nothing.
-pub fn replay(take school: Curriculum, log: Str) -> Replay fails BadLine {
+// nothing. The standings are for the end of the day `on`, or else for the last attempt's day.
+pub fn replay(take school: Curriculum, log: Str, on: time.Date? = none) -> Replay fails BadLine {
   spec written = lines.read(log)
   claim if succeeds { identical(result.learner.curriculum, old school) }
 
@@ -68,7 +73,7 @@ pub fn replay(take school: Curriculum, log: Str) -> Replay fails BadLine {
     }
   }
 
-  var replayed = Replay { learner: Learner.new(school) }
+  var replayed = Replay { learner: Learner.new(school), on }
   for at, line in lines.read(log) {
     invariant are_steps_for(replayed.steps, written[..at].filter(done => not is_introduction(done)))
     invariant every done in written[..at] {
@@ -80,12 +85,20 @@ pub fn replay(take school: Curriculum, log: Str) -> Replay fails BadLine {
       :introduction(maneuver) => replayed.learner.introduce(maneuver) catch e {
         fail line.bad("{e}")
       }
+      :attempt(attempt) if on is some(date) and day_of(attempt.at) > date.day_number() =>
+        fail line.bad("this attempt is later than {date}, the day that was asked for")
       :attempt(attempt) => replayed.record(line.number, attempt) catch e {
         fail line.bad(match e {
           Refusal(refusal) => replayed.describe_clash(attempt, refusal)
           Problem(problem) => problem.text()
         })
       }
+    }
+  }
+
+  if on is some(date) {
+    replayed.learner = replayed.learner.as_of(date.day_number()) catch _ {
+      panic("a later attempt was refused at its line")
     }
   }
 
@@ -142,6 +155,7 @@ fn Replay.describe_clash(self, refused: Attempt, refusal: Refusal) -> LogLine {
       at = system.unquoted_line(when(latest.attempt.at))
       "this attempt happened before the one on line {latest.line}, at {at}"
     }
+    :day_is_past => panic("only attempts have moved the day on, so this one is out of order")
   }
 }
 

@@ -1,6 +1,7 @@
 // The command, which reads the files and prints the report. The other modules are the library.
 import cli
 import io
+import time
 import ./curriculum_file
 import ./lesson_log
 import ./lines { BadLine }
@@ -9,11 +10,12 @@ import ./report
 // Replays a learner's lesson log, and explains where each maneuver stands.
 data Options {
   history: Bool,         // first list what each attempt did
+  on: time.Date?,        // give the standings at the end of this day
   curriculum: cli.File,  // the school's maneuvers
   log: cli.File,         // one learner's lessons
 }
 
-Options is cli.Cli { curriculum as "CURRICULUM", log as "LOG" }
+Options is cli.Cli { on as "--on DATE", curriculum as "CURRICULUM", log as "LOG" }
 
 data BadFile { file: cli.File, line: BadLine }
 
@@ -22,7 +24,8 @@ fn explain(options: Options) -> Text {
     fail BadFile { file: options.curriculum, line }
   }
 
-  replay = lesson_log.replay(school, io.read_text(options.log.path())) catch BadLine(line) {
+  log = io.read_text(options.log.path())
+  replay = lesson_log.replay(school, log, options.on) catch BadLine(line) {
     fail BadFile { file: options.log, line }
   }
 
@@ -37,7 +40,7 @@ fn main() -> u8 {
   }
 
   claim never uses Stdout except [io.write_stdout, cli.read, cli.report]
-  claim before lesson_log.replay(school, _) {
+  claim before lesson_log.replay(school, _, _) {
     last curriculum_file.read returned read and identical(school, read)
   }
 

@@ -203,11 +203,11 @@ test "a conditions line anywhere below the first maneuver is named" (seed: u64) 
 }
 
 // Runs the command on these two files.
-fn expect_answer(school_text: Str, log_text: Str, expected: CommandResult) {
+fn expect_answer(school_text: Str, log_text: Str, expected: CommandResult, options: Str = "") {
   with_tool(() => {
     write_file("school", school_text)
     write_file("lessons", log_text)
-    expect run_command("school lessons") == expected
+    expect run_command("{options} school lessons") == expected
   })
 }
 
@@ -432,4 +432,42 @@ test "a lapse through failures needs no day" with scenarios {
 
     """
   expect_answer(school_text, log_text, CommandResult { stdout })
+}
+
+test "--on names its day just above the summary" with scenarios {
+  with_tool(() => {
+    plain = run_command("school lessons").stdout
+    dated = "As of 2027-01-05\n{plain}"
+    expect run_command("--on 2027-01-05 school lessons") == CommandResult { stdout: dated }
+    expect run_command("--history --on 2027-01-05 school lessons").stdout
+      == run_command("--history school lessons").stdout.replace(plain, dated)
+  })
+}
+
+test "the first attempt that's later than --on is refused, though an introduction isn't"
+    with scenarios {
+  log_text = """
+    2027-01-04 09:00 mirrors success unaided
+    2027-01-04 23:59:59 mirrors success unaided
+    2027-01-09 09:00 mirrors introduced
+    2027-01-05 00:00 mirrors critical unaided
+    """
+  message = "this attempt is later than 2027-01-04, the day that was asked for"
+  expected = refusal("lessons", 4, message)
+  expect_answer("maneuver mirrors\n  successes 2\n", log_text, expected, "--on 2027-01-04")
+}
+
+test "a bad day exits with 2, and names --on" with scenarios {
+  bad = each("2027-02-29", "2027-1-5", "05/01/2027", "2027-01-05T09:00", "today", "")
+  with_tool(() => {
+    refused = run_command("school lessons --on {bad}")
+    expect (refused.exit_code, refused.stdout) == (2, "")
+    expect refused.stderr.lines()[0].contains("--on")
+  })
+}
+
+test "a bad limit is named by its line" with scenarios {
+  school_text = "maneuver mirrors\n  lapse-days 9999\n  lapse-failures 0\n  successes 2\n"
+  message = "expected lapse-failures and a whole number from 1 to 9999"
+  expect_answer(school_text, "", refusal("school", 3, message), "--on 2027-01-04")
 }

@@ -14,7 +14,9 @@ pub fn standings(replay: Replay) -> Text {
   independent = learner.independent_maneuvers()
   summary = if independent.is_empty() { "nothing yet" } else { independent.join(", ") }
 
-  var lines: List<Text> = ["Can do without help: {summary}"]
+  var lines = List<Text>()
+  if replay.on is some(date) { lines.push("As of {date}") }
+  lines.push("Can do without help: {summary}")
   for id, maneuver in learner.curriculum.maneuvers {
     skill = learner.skills[id]
     steps = steps_by_maneuver.get(maneuver.name) else []
