@@ -22,6 +22,7 @@ pub data Maneuver {
 pub type Curriculum {
   pub readonly conditions: Set<Text>,
   pub readonly maneuvers: List<Maneuver> = [],
+  pub readonly has_day_limits: Bool = false,
   ids: Map<Text, ManeuverId> = Map(),
 }
   // A maneuver comes after all that it builds on, so none can build on itself.
@@ -37,6 +38,7 @@ pub type Curriculum {
   // Help or a mistake can't pass for a condition of a success.
   claim every condition in @conditions { not is_reserved(condition) }
 
+  claim @has_day_limits == @maneuvers.any(maneuver => maneuver.lapse_days is not none)
   claim every name, id in @ids { id < @maneuvers.size and @maneuvers[id].name == name }
   claim every id, maneuver in @maneuvers { @ids.get(maneuver.name) == id }
 
@@ -142,6 +144,7 @@ pub fn Curriculum.add(
 
   @ids[name] = @maneuvers.size
   @maneuvers.push(maneuver)
+  if lapse_days is not none { @has_day_limits = true }
 }
 
 fn check_limit(given: Int?) -> Limit? {

@@ -2,6 +2,7 @@
 import ./attempt { Attempt }
 import ./curriculum { Curriculum, Maneuver, ManeuverId, rests_on }
 import ./day { Day, day_of }
+import ./practice
 import ./skill { Effect, Skill }
 
 pub type Learner {
@@ -10,6 +11,10 @@ pub type Learner {
   pub readonly history: Map<(ManeuverId, Moment), Attempt> = Map(),  // In the order recorded.
   pub readonly latest: Moment? = none,
   pub readonly today: Day? = none,  // The day that `skills` is for.
+
+  // The day of each maneuver's last clean success. It isn't in `skills`, because a critical fault
+  // mustn't take that practice away from the maneuvers beneath.
+  pub readonly practiced: List<Day?>,
 }
   claim @skills.size == @curriculum.maneuvers.size
 
@@ -103,7 +108,8 @@ pub fn Learner.new(take curriculum: Curriculum) -> Learner {
     skill.stage == :not_introduced and skill.evidence.successes.is_empty() and skill.setback is none
   }
 
-  Learner { skills: List.filled(curriculum.maneuvers.size, Skill {}), curriculum }
+  count = curriculum.maneuvers.size
+  Learner { skills: List.filled(count, Skill {}), practiced: List.filled(count, none), curriculum }
 }
 
 pub fn Learner.skill(self, maneuver: Str) -> Skill {
@@ -165,9 +171,18 @@ pub fn Learner.as_of(take self, day: Day) -> Learner {
   later
 }
 
+// Lapses each maneuver whose days have run out by the start of `day`.
 fn Learner.advance_to(edit self, day: Day) {
   if @today is some(today) and day < today { fail Refusal.day_is_past }
+  if @today == day { return }
   @today = day
+  if not @curriculum.has_day_limits { return }
+
+  for id, deadline in practice.deadlines(@curriculum, @practiced) {
+    if deadline is some(last) { @skills[id].age(last, day) }
+  }
+
+  update_holds(edit @skills, @curriculum)
 }
 
 // Records an attempt, and says what it did. Attempts have to come in the order that they happened,
@@ -240,6 +255,9 @@ pub fn Learner.record(edit self, attempt: Attempt) -> Effect {
   proof faults_are_past(self, id, attempt.at)
   @history[(id, attempt.at)] = attempt
   @latest = attempt.at
+  if attempt.outcome == :success and attempt.help == :unaided and is_ready {
+    @practiced[id] = @today
+  }
 
   effect: Effect = match attempt.outcome {
     :success => @skills[id].succeed(@curriculum.maneuvers[id], attempt, is_ready)

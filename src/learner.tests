@@ -1,5 +1,5 @@
 import ./attempt { Help, Outcome }
-import ./skill { Stage }
+import ./skill { Lapse, Stage }
 
 fn new_learner() -> Learner {
   var school = Curriculum.new(["dark", "traffic", "rain"])
@@ -346,4 +346,64 @@ test "there are no standings for a day before the latest attempt" {
   learner.earn("clutch", from: minutes_per_day - 1)
   expect learner.as_of(0) fails Refusal.day_is_past
   expect learner.as_of(1).skills == learner.skills
+}
+
+// A learner who earned mirrors and junction on day 0.
+fn aging_learner() -> Learner {
+  var school = Curriculum.new([])
+  school.add("mirrors", 2, lapse_days: 10, lapse_failures: 1)
+  school.add("junction", 2, builds_on: ["mirrors"], lapse_days: 20)
+  school.add("roundabout", 2, builds_on: ["junction"])
+
+  var learner = Learner.new(school)
+  learner.earn("mirrors", from: 0)
+  learner.earn("junction", from: 2)
+  learner
+}
+
+test "a maneuver lapses on the day after its limit, even while it's on hold" {
+  learner = aging_learner()
+  expect learner.as_of(10).stages() == [:independent, :independent, :not_introduced]
+  expect learner.as_of(each(11, 20)).stages() == [:lapsed, :on_hold, :not_introduced]
+  expect learner.as_of(each(21, 5000)).skills.map(skill => skill.lapse?.day) == [11, 21, none]
+}
+
+test "a clean success keeps up all that's beneath it, whatever becomes of that success" {
+  var learner = aging_learner()
+  expect learner.record(seen(11 * minutes_per_day - 1, "roundabout")) == :counted
+  _ = learner.record(
+    seen(12 * minutes_per_day, "roundabout", each(Outcome.failure, Outcome.critical))
+  )
+  expect learner.as_of(99).skills.map(skill => skill.lapse?.day) == [21, 31, none]
+}
+
+test "a success with help, or at a maneuver beneath, keeps nothing up" {
+  var learner = aging_learner()
+  _ = learner.record(seen(5 * minutes_per_day, "mirrors"))
+  _ = learner.record(seen(6 * minutes_per_day, "junction", help: :prompted))
+  expect learner.as_of(99).skills.map(skill => skill.lapse?.day) == [16, 21, none]
+}
+
+test "a maneuver lapses by whichever limit it meets first" {
+  var early = aging_learner(), late = aging_learner()
+  expect early.record(seen(11 * minutes_per_day - 1, "mirrors", :failure)) == :lapsed
+  expect early.as_of(99).skill("mirrors").lapse == Lapse { day: 10, cause: :failures }
+  expect late.record(seen(11 * minutes_per_day, "mirrors", :failure)) == :still_lapsed
+  expect late.as_of(99).skill("mirrors").lapse == Lapse { day: 11, cause: :lack_of_practice }
+}
+
+test "a refresher success doesn't expire, and the days start again from the second" {
+  var learner = aging_learner()
+  expect learner.record(seen(11 * minutes_per_day, "mirrors")) == :refreshing
+  expect learner.record(seen(50 * minutes_per_day, "mirrors")) == :restored
+  expect learner.stages() == [:independent, :lapsed, :not_introduced]
+  expect learner.as_of(99).skills.map(skill => skill.lapse?.day) == [61, 21, none]
+}
+
+test "an attempt that's refused doesn't move the day on" {
+  var learner = aging_learner()
+  expect learner.record(seen(99 * minutes_per_day, "mirrors", conditions: [
+    "fog",
+  ])) fails curriculum.Problem.unknown_condition("fog")
+  expect learner.record(seen(minutes_per_day, "mirrors")) == :still_independent
 }

@@ -18,11 +18,14 @@ data Options {
 Options is cli.Cli { on as "--on DATE", curriculum as "CURRICULUM", log as "LOG" }
 
 data BadFile { file: cli.File, line: BadLine }
+data NoDay {}
 
 fn explain(options: Options) -> Text {
   school = curriculum_file.read(io.read_text(options.curriculum.path())) catch BadLine(line) {
     fail BadFile { file: options.curriculum, line }
   }
+
+  if school.has_day_limits and options.on is none { fail NoDay {} }
 
   log = io.read_text(options.log.path())
   replay = lesson_log.replay(school, log, options.on) catch BadLine(line) {
@@ -52,6 +55,8 @@ fn main() -> u8 {
   text = explain(options) catch e {
     return match e {
       BadFile(bad) => io.report(1, "skills: {bad.file}, line {bad.line.number}: {bad.line.message}")
+      NoDay(_) =>
+        cli.report(cli.invalid("skills", "--on is required, since the curriculum has lapse-days"))
       io.Error(error) => io.report(2, "skills: {error}")
     }
   }

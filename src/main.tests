@@ -471,3 +471,110 @@ test "a bad limit is named by its line" with scenarios {
   message = "expected lapse-failures and a whole number from 1 to 9999"
   expect_answer(school_text, "", refusal("school", 3, message), "--on 2027-01-04")
 }
+
+test "a maneuver lapses at the start of a day, and the days run on while it's on hold"
+    with scenarios {
+  school_text = """
+    conditions dark
+    maneuver mirrors
+      successes 2
+      seen-in dark
+      lapse-days 30
+    maneuver junction
+      successes 2
+      builds-on mirrors
+    maneuver roundabout
+      successes 2
+      builds-on junction
+    maneuver merging
+      successes 2
+      builds-on mirrors
+      lapse-days 40
+    """
+  log_text = """
+    2027-01-04 09:00 mirrors success unaided dark
+    2027-01-04 09:10 mirrors success unaided
+    2027-01-04 09:20 junction success unaided
+    2027-01-04 09:30 junction success unaided
+    2027-01-04 09:40 roundabout success unaided
+    2027-01-04 09:50 merging success unaided
+    2027-01-04 10:00 merging success unaided
+    2027-02-04 00:00 roundabout success unaided
+    2027-02-04 09:00 merging success unaided
+    2027-02-04 09:10 mirrors success unaided
+    2027-02-04 09:10 mirrors success unaided
+    """
+  stdout = """
+    As of 2027-02-14
+    Can do without help: nothing yet
+
+    mirrors: lapsed
+      Earned on 2027-01-04 09:10, with 2 successes
+      Lapsed on 2027-02-04, through lack of practice
+      Refresher successes: 1 (needs 2)
+      Ignored as already entered: line 11
+
+    junction: on hold
+      Earned on 2027-01-04 09:30, with 2 successes
+      Waiting for: mirrors
+
+    roundabout: practicing
+      Waiting for: junction
+      Successes that count: 1 (needs 2)
+      Successes that don't count: 1 ahead of a prerequisite
+
+    merging: lapsed
+      Earned on 2027-01-04 10:00, with 2 successes
+      Lapsed on 2027-02-14, through lack of practice
+      Waiting for: mirrors
+      Refresher successes: 0 (needs 2)
+
+    """
+  expect_answer(school_text, log_text, CommandResult { stdout }, "--on 2027-02-14")
+}
+
+test "a critical fault wipes a lapse and its refresher success" with scenarios {
+  school_text = """
+    maneuver mirrors
+      successes 3
+      lapse-days 10
+    maneuver junction
+      successes 2
+      builds-on mirrors
+    """
+  log_text = """
+    2027-01-04 09:00 mirrors success unaided
+    2027-01-04 09:10 mirrors success unaided
+    2027-01-04 09:20 mirrors success unaided
+    2027-01-04 09:30 junction success unaided
+    2027-01-04 09:40 junction success unaided
+    2027-03-01 09:00 mirrors success unaided
+    2027-03-01 09:10 mirrors critical unaided
+    2027-03-01 09:20 mirrors success unaided
+    2027-03-01 09:30 mirrors success unaided
+    """
+  stdout = """
+    As of 2027-06-01
+    Can do without help: nothing yet
+
+    mirrors: practicing
+      Set back by the critical fault in mirrors on 2027-03-01 09:10
+      Successes that count: 2 (needs 3)
+      Successes that don't count: 3 lost to a critical fault
+
+    junction: practicing
+      Set back by the critical fault in mirrors on 2027-03-01 09:10
+      Waiting for: mirrors
+      Successes that count: 0 (needs 2)
+      Successes that don't count: 2 lost to a critical fault
+
+    """
+  expect_answer(school_text, log_text, CommandResult { stdout }, "--on 2027-06-01")
+}
+
+test "--on is required if any maneuver has lapse-days" with scenarios {
+  school_text = "maneuver mirrors\n  successes 2\n  lapse-days 30\n"
+  log_text = "2027-01-04 09:00 mirrors success unaided\n"
+  stderr = "skills: --on is required, since the curriculum has lapse-days (see --help)\n"
+  expect_answer(school_text, log_text, CommandResult { exit_code: 2, stderr })
+}

@@ -38,7 +38,10 @@ table stage_name(stage: Stage) -> Str {
   :on_hold        => "on hold"
 }
 
-table cause_name(cause: Cause) -> Str { :failures => "failures" }
+table cause_name(cause: Cause) -> Str {
+  :lack_of_practice => "lack of practice"
+  :failures         => "failures"
+}
 
 fn earned(learner: Learner, id: ManeuverId, steps: [Step]) -> List<Text> {
   skill = learner.skills[id]

@@ -14,7 +14,7 @@ pub type Stage =
 
 pub fn Stage.is_earned(self) -> Bool { self is :independent | :lapsed | :on_hold }
 
-pub type Cause = failures
+pub type Cause = lack_of_practice | failures
 
 pub data Lapse {
   day: Day,
@@ -118,6 +118,13 @@ pub fn Skill.stumble(edit self, maneuver: Maneuver, attempt: Attempt) -> Effect 
   @stage = :practicing
   success = @evidence.cancel_latest() else return :nothing_to_cancel
   :canceled(success.at)
+}
+
+// `deadline` is the last day that the maneuver's limit allows without further practice.
+pub fn Skill.age(edit self, deadline: Day, today: Day) {
+  if @stage is :independent | :on_hold and deadline < today {
+    @lapse_on(deadline + 1, :lack_of_practice)
+  }
 }
 
 // The effect of an attempt that leaves an earned maneuver at its stage.
