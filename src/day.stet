@@ -6,8 +6,15 @@ import time
 pub type Day = Int
 
 const micros_per_day = 86_400_000_000
+const days_per_400_years = 146_097
 
 pub fn day_of(moment: Moment) -> Day { moment.micros().floor_div(micros_per_day) }
 
-// Writes a day as the log does.
-pub fn day_text(day: Day) -> Text { "{time.Date.from_day_number(day)}" }
+// Writes a day as the log does. The calendar repeats every 400 years, which gives the dates that
+// come after the year 9999.
+pub fn day_text(day: Day) -> Text {
+  if time.DayNumber.of(day) is some(number) { return "{time.Date.from_day_number(number)}" }
+  date = time.Date.from_day_number(day.floor_mod(days_per_400_years))
+  year = date.year + 400 * day.floor_div(days_per_400_years)
+  "{year}-{date.month.zero_pad(2)}-{date.day.zero_pad(2)}"
+}

@@ -148,6 +148,17 @@ pub fn Learner.waiting_for(self, id: ManeuverId) -> List<ManeuverId> {
   @curriculum.maneuvers[id].prerequisites.filter(other => @skills[other].stage != :independent)
 }
 
+// For each maneuver, by its id, the last day on which it will be independent if there are no
+// further attempts. That's none if it isn't independent, or if no limit on days applies to it.
+pub fn Learner.good_through(self) -> List<Day?> {
+  var days = practice.earliest_deadlines(@curriculum, @practiced)
+  for id, skill in @skills {
+    if skill.stage != :independent { days[id] = none }
+  }
+
+  days
+}
+
 // Notes that the maneuver was explained or shown. An attempt at it introduces it too.
 pub fn Learner.introduce(edit self, maneuver: Str) {
   claim identical(self, Learner { ..old self, skills: @skills })

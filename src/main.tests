@@ -578,3 +578,133 @@ test "--on is required if any maneuver has lapse-days" with scenarios {
   stderr = "skills: --on is required, since the curriculum has lapse-days (see --help)\n"
   expect_answer(school_text, log_text, CommandResult { exit_code: 2, stderr })
 }
+
+test "a maneuver is good through the first deadline in it or beneath it" with scenarios {
+  school_text = """
+    maneuver mirrors
+      successes 2
+      lapse-days 30
+    maneuver junction
+      successes 2
+      builds-on mirrors
+      lapse-days 90
+    maneuver roundabout
+      successes 2
+      builds-on junction
+    maneuver parking
+      successes 2
+      lapse-days 45
+    """
+  log_text = """
+    2027-01-04 09:00 mirrors success unaided
+    2027-01-04 09:10 mirrors success unaided
+    2027-01-04 09:20 junction success unaided
+    2027-01-04 09:30 junction success unaided
+    2027-01-04 09:40 parking success unaided
+    2027-01-04 09:50 parking success unaided
+    2027-01-20 09:00 roundabout success unaided
+    2027-02-01 09:00 parking success prompted
+    """
+  stdout = """
+    As of 2027-02-19
+    Can do without help: mirrors, junction
+
+    mirrors: independent
+      Earned on 2027-01-04 09:10, with 2 successes
+      Good through 2027-02-19
+
+    junction: independent
+      Earned on 2027-01-04 09:30, with 2 successes
+      Good through 2027-02-19
+
+    roundabout: practicing
+      Successes that count: 1 (needs 2)
+
+    parking: lapsed
+      Earned on 2027-01-04 09:50, with 2 successes
+      Lapsed on 2027-02-19, through lack of practice
+      Refresher successes: 0 (needs 2)
+
+    """
+  expect_answer(school_text, log_text, CommandResult { stdout }, "--on 2027-02-19")
+}
+
+test "a restored maneuver brings back those on hold, but not those that lapsed" with scenarios {
+  school_text = """
+    conditions dark
+    maneuver mirrors
+      successes 2
+      seen-in dark
+      lapse-days 30
+    maneuver junction
+      successes 2
+      builds-on mirrors
+    maneuver roundabout
+      successes 2
+      builds-on junction
+    maneuver merging
+      successes 2
+      builds-on mirrors
+      lapse-days 40
+    """
+  log_text = """
+    2027-01-04 09:00 mirrors success unaided dark
+    2027-01-04 09:10 mirrors success unaided
+    2027-01-04 09:20 junction success unaided
+    2027-01-04 09:30 junction success unaided
+    2027-01-04 09:40 roundabout success unaided
+    2027-01-04 09:50 merging success unaided
+    2027-01-04 10:00 merging success unaided
+    2027-02-04 00:00 roundabout success unaided
+    2027-02-04 09:00 merging success unaided
+    2027-02-04 09:10 mirrors success unaided
+    2027-02-04 09:10 mirrors success unaided
+    2027-02-15 09:00 merging success unaided
+    2027-02-15 09:10 mirrors success unaided
+    2027-02-15 09:20 roundabout success unaided
+    2027-02-15 09:30 merging success unaided
+    """
+  stdout = """
+    As of 2027-02-15
+    Can do without help: mirrors, junction, roundabout
+
+    mirrors: independent
+      Earned on 2027-01-04 09:10, with 2 successes
+      Good through 2027-03-17
+      Ignored as already entered: line 11
+
+    junction: independent
+      Earned on 2027-01-04 09:30, with 2 successes
+      Good through 2027-03-17
+
+    roundabout: independent
+      Earned on 2027-02-15 09:20, with 2 successes
+      Good through 2027-03-17
+      Successes that don't count: 1 ahead of a prerequisite
+
+    merging: lapsed
+      Earned on 2027-01-04 10:00, with 2 successes
+      Lapsed on 2027-02-14, through lack of practice
+      Refresher successes: 1 (needs 2)
+
+    """
+  expect_answer(school_text, log_text, CommandResult { stdout }, "--on 2027-02-15")
+}
+
+test "a maneuver can be good through a day that no log can name" with scenarios {
+  log_text = """
+    9999-12-31 09:00 junction success unaided
+    9999-12-31 09:10 junction success unaided
+    """
+  stdout = """
+    As of 9999-12-31
+    Can do without help: junction
+
+    junction: independent
+      Earned on 9999-12-31 09:10, with 2 successes
+      Good through 10027-05-17
+
+    """
+  school_text = "{junction_school}  lapse-days 9999\n"
+  expect_answer(school_text, log_text, CommandResult { stdout }, "--on 9999-12-31")
+}

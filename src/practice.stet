@@ -3,6 +3,20 @@
 import ./curriculum { Curriculum }
 import ./day { Day }
 
+// The earliest deadline of each maneuver and all that are beneath it.
+pub fn earliest_deadlines(curriculum: Curriculum, practiced: [Day?]) -> List<Day?> {
+  require practiced.size == curriculum.maneuvers.size
+
+  var days = deadlines(curriculum, practiced)
+  for id, maneuver in curriculum.maneuvers {
+    for other in maneuver.prerequisites {
+      if days[other] is some(day) { days[id] = min(days[id] else day, day) }
+    }
+  }
+
+  days
+}
+
 // The last day of each maneuver's own `lapse_days`. It's none if there's no such limit, or if
 // nothing has kept the maneuver up yet.
 pub fn deadlines(curriculum: Curriculum, practiced: [Day?]) -> List<Day?> {

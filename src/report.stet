@@ -2,7 +2,7 @@
 import printf
 import unicode
 import ./curriculum { ManeuverId }
-import ./day { day_text }
+import ./day { Day, day_text }
 import ./learner { Learner }
 import ./lesson_log { Replay, Step, when }
 import ./skill { Cause, Effect, Skill, Stage }
@@ -12,6 +12,7 @@ pub fn standings(replay: Replay) -> Text {
   learner = replay.learner
   steps_by_maneuver = replay.steps.group_by(step => step.attempt.maneuver)
   independent = learner.independent_maneuvers()
+  good_through = learner.good_through()
   summary = if independent.is_empty() { "nothing yet" } else { independent.join(", ") }
 
   var lines = List<Text>()
@@ -22,7 +23,12 @@ pub fn standings(replay: Replay) -> Text {
     steps = steps_by_maneuver.get(maneuver.name) else []
     lines.push("")
     lines.push("{maneuver.name}: {stage_name(skill.stage)}")
-    reasons = if skill.stage.is_earned() { earned(learner, id, steps) } else { needs(learner, id) }
+    reasons = if skill.stage.is_earned() {
+      earned(learner, id, steps, good_through[id])
+    } else {
+      needs(learner, id)
+    }
+
     for reason in reasons + left_out(skill, steps) { lines.push("  {reason}") }
   }
 
@@ -43,7 +49,7 @@ table cause_name(cause: Cause) -> Str {
   :failures         => "failures"
 }
 
-fn earned(learner: Learner, id: ManeuverId, steps: [Step]) -> List<Text> {
+fn earned(learner: Learner, id: ManeuverId, steps: [Step], good_through: Day?) -> List<Text> {
   skill = learner.skills[id]
   last = skill.evidence.successes.last() else panic("independence takes successes")
   var lines: List<Text> = [
@@ -58,6 +64,8 @@ fn earned(learner: Learner, id: ManeuverId, steps: [Step]) -> List<Text> {
   if skill.lapse is some(lapse) {
     lines.push("Refresher successes: {if lapse.refresher is none { 0 } else { 1 }} (needs 2)")
   }
+
+  if good_through is some(day) { lines.push("Good through {day_text(day)}") }
 
   // These may have cost nothing, but an instructor would want to know of them.
   failures = steps.count(step => {
