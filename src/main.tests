@@ -3,7 +3,7 @@ import random
 import server/scenarios { CommandResult, run_command, start_command, write_file }
 import ./attempt { Attempt }
 import ./model_files { pick, random_sample, saved }
-import ./model_report { Logged, expected_row, expected_standings, short_time }
+import ./model_report { Logged, date_text, expected_row, expected_standings, short_time }
 
 const school: [u8] = embed "../examples/school.txt"
 const lessons: [u8] = embed "../examples/lessons.txt"
@@ -94,21 +94,31 @@ test "a report that can't be written exits with 3" with scenarios {
   })
 }
 
-test "a random school's report and history are the model's" (seed: u64) with scenarios {
+fn expect_models_report(seed: u64, has_limits: Bool) {
   var rng = random.new(seed)
-  sample = random_sample(edit rng)
+  sample = random_sample(edit rng, has_limits)
   (school_text, log_text) = (saved(edit rng, sample.school), saved(edit rng, sample.log))
-  standings = expected_standings(sample.model, sample.order, sample.logged)
+  today = date_text(sample.model.today)
+  (on, as_of) = if has_limits { ("--on {today}", "As of {today}\n") } else { ("", "") }
+  standings = as_of + expected_standings(sample.model, sample.order, sample.logged)
   with_tool(() => {
     write_file("school", school_text)
     write_file("lessons", log_text)
-    expect run_command("school lessons") == CommandResult { stdout: standings }
+    expect run_command("{on} school lessons") == CommandResult { stdout: standings }
 
-    output = run_command("--history school lessons").stdout
+    output = run_command("--history {on} school lessons").stdout
     expect output.ends_with("\n{standings}")
     rows = output.trim_suffix("\n{standings}").lines().map(row => row.words().list().join(" "))
     expect rows == sample.logged.map(entry => expected_row(entry, sample.order))
   })
+}
+
+test "a random school's report and history are the model's" (seed: u64) with scenarios {
+  expect_models_report(seed, has_limits: false)
+}
+
+test "so are those of a school with limits, on a given day" (seed: u64) with scenarios {
+  expect_models_report(seed, has_limits: true)
 }
 
 fn expect_refusal(file: Str, line: Int) {

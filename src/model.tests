@@ -1,20 +1,41 @@
 // Compares the library with a slow model of the rules, on random schools and lessons. The model
 // keeps no running totals: it reads a maneuver's standing off the list of observations.
 import random
+import time
 import ./attempt { Attempt, Help, Outcome }
 import ./curriculum { Curriculum }
 import ./learner { Learner, Refusal }
-import ./skill { Effect, Stage }
+import ./skill { Effect, Lapse, Stage }
 
 pub const conditions: List<Text> = ["dark", "traffic"]
 
-pub data Rule { name: Text, successes: Int, builds_on: List<Text>, seen_in: List<Text> }
-pub data Standing { stage: Stage, successes: List<Attempt>, setback: Attempt? }
+const max_lapse_days = 6
+
+pub data Rule {
+  name: Text,
+  successes: Int,
+  builds_on: List<Text>,
+  seen_in: List<Text>,
+  lapse_days: Int? = none,
+  lapse_failures: Int? = none,
+}
+
+pub data Standing {
+  stage: Stage,
+  successes: List<Attempt>,
+  setback: Attempt?,
+  lapse: Lapse? = none,
+}
 
 // An observation, and where each maneuver stood just before it.
 pub data Seen { attempt: Attempt, before: Map<Text, Standing> }
 
-pub data Model { rules: List<Rule>, introduced: List<Text> = [], log: List<Seen> = [] }
+pub data Model {
+  rules: List<Rule>,
+  introduced: List<Text> = [],
+  log: List<Seen> = [],
+  today: Int = 0,
+}
 
 pub type Entry = introduction(Text) | attempt(Attempt)
 
@@ -35,12 +56,88 @@ pub fn Seen.is_ready(self, rule: Rule) -> Bool {
   rule.builds_on.all(other => @before[other].stage == :independent)
 }
 
-pub fn Model.standing(self, name: Str) -> Standing {
+pub fn Standing.is_earned(self) -> Bool { @stage is :independent | :lapsed | :on_hold }
+
+pub fn day_number(moment: Moment) -> Int { time.date(moment).day_number() }
+
+fn Model.is_clean(self, seen: Seen) -> Bool {
+  seen.attempt.outcome == :success
+    and seen.attempt.help == :unaided
+    and seen.is_ready(@rule(seen.attempt.maneuver))
+}
+
+// The lapse that the observations `past` lead to by `day`, if nothing else comes first.
+fn Model.lack_of_practice(self, rule: Rule, past: [Seen], day: Int) -> Lapse? {
+  limit = try rule.lapse_days
+  last = past.last_where(seen => @depends_on(seen.attempt.maneuver, rule.name) and @is_clean(seen))
+    else panic("a clean success earned it")
+  due = day_number(last.attempt.at) + limit + 1
+  if day >= due { Lapse { day: due, cause: :lack_of_practice } } else { none }
+}
+
+// The lapse that the last of the observations `past` brings about, if it's the Nth failure.
+fn Model.nth_failure(self, rule: Rule, past: [Seen]) -> Lapse? {
+  limit = try rule.lapse_failures
+  clean = past.find_last_where(seen => seen.attempt.maneuver == rule.name and @is_clean(seen))
+    else panic("a clean success earned it")
+  failures = past[clean..].count(
+    seen => seen.attempt.maneuver == rule.name and seen.attempt.outcome == :failure
+  )
+  day = day_number(past[past.size - 1].attempt.at)
+  if failures == limit { Lapse { day, cause: :failures } } else { none }
+}
+
+// The lapse, on `day`, of a maneuver that the observation at `earned` made independent.
+fn Model.lapse(self, rule: Rule, earned: Int, day: Int) -> Lapse? {
+  var lapse: Lapse? = none
+  for at, seen in @log {
+    if at <= earned { continue }
+    lapse = lapse else @lack_of_practice(rule, @log[..at], day_number(seen.attempt.at))
+    if seen.attempt.maneuver != rule.name { continue }
+    lapse = match lapse {
+      none => @nth_failure(rule, @log[..at + 1])
+      some(held) if seen.attempt.outcome == :failure => Lapse { ..held, refresher: none }
+      some(held) if not @is_clean(seen) => held
+      some(held) if held.refresher is none => Lapse { ..held, refresher: seen.attempt.at }
+      some(_) => none
+    }
+  }
+
+  lapse else @lack_of_practice(rule, @log, day)
+}
+
+// Tries one day after another.
+pub fn Model.good_through(self, name: Str) -> Int? {
+  if @standing(name).stage != :independent { return none }
+  for day in @today..=@today + max_lapse_days {
+    if @standing_on(name, day + 1).stage != :independent { return day }
+  }
+
+  none
+}
+
+pub fn Model.standing(self, name: Str) -> Standing { @standing_on(name, @today) }
+
+fn Model.standing_on(self, name: Str, day: Int) -> Standing {
+  own = @own_standing(name, day)
+  is_held = own.stage == :independent and @rules.any(other => {
+    other.name != name
+      and (other.lapse_days else other.lapse_failures) is not none
+      and @depends_on(name, other.name)
+      and @own_standing(other.name, day).stage == :lapsed
+  })
+
+  if is_held { Standing { ..own, stage: :on_hold } } else { own }
+}
+
+// Where a maneuver would stand if nothing beneath it were lapsed on that day.
+fn Model.own_standing(self, name: Str, day: Int) -> Standing {
   rule = @rule(name)
   fault = @log.find_last_where(seen => @is_hit(name, seen))
 
   var counted = List<Attempt>()
-  for seen in @log[(fault else -1) + 1..] {
+  for at in (fault else -1) + 1..@log.size {
+    seen = @log[at]
     if seen.attempt.maneuver != name { continue }
     if seen.attempt.outcome == :failure {
       _ = counted.pop()
@@ -50,7 +147,9 @@ pub fn Model.standing(self, name: Str) -> Standing {
 
     covered = counted.flat_map(success => success.conditions)
     if counted.size >= rule.successes and rule.seen_in.all(condition => covered.has(condition)) {
-      return Standing { stage: :independent, successes: counted, setback: none }
+      lapse = @lapse(rule, at, day)
+      stage: Stage = if lapse is none { :independent } else { :lapsed }
+      return Standing { stage, successes: counted, setback: none, lapse }
     }
   }
 
@@ -82,6 +181,7 @@ pub fn Model.record(edit self, attempt: Attempt) -> Effect fails Refusal {
 
   if @log.any(seen => seen.attempt.at > attempt.at) { fail :out_of_order }
 
+  @today = day_number(attempt.at)
   seen = Seen { attempt, before: Map.of(@rules, rule => (rule.name, @standing(rule.name))) }
   @log.push(seen)
   was = seen.before[name]
@@ -89,7 +189,7 @@ pub fn Model.record(edit self, attempt: Attempt) -> Effect fails Refusal {
     :critical => :demoted(@rules.map(rule => rule.name).filter(other => {
       other != name and @is_hit(other, seen) and seen.before[other].successes.size > 0
     }))
-    _ if was.stage == :independent => :still_independent
+    _ if was.is_earned() => change(was, @standing(name))
     :failure => if was.successes.last() is some(last) {
       :canceled(last.at)
     } else {
@@ -101,7 +201,22 @@ pub fn Model.record(edit self, attempt: Attempt) -> Effect fails Refusal {
   }
 }
 
-pub fn random_rules(edit rng: random.Rng) -> List<Rule> {
+// What an attempt did to an earned maneuver, going by its standings before and after.
+fn change(was: Standing, now: Standing) -> Effect {
+  match (was.lapse, now.lapse) {
+    (none, none) => if was.stage == :on_hold { :still_on_hold } else { :still_independent }
+    (none, some(_)) => :lapsed
+    (some(_), none) => :restored
+    (some(before), some(after)) if before == after => :still_lapsed
+    (some(before), some(_)) => if before.refresher is some(at) {
+      :refresher_canceled(at)
+    } else {
+      :refreshing
+    }
+  }
+}
+
+pub fn random_rules(edit rng: random.Rng, has_limits: Bool) -> List<Rule> {
   var rules = List<Rule>()
   for number in 0..1 + rng.below(5) {
     builds_on = rules.map(rule => rule.name).filter(_ => rng.below(5) < 2)
@@ -109,7 +224,19 @@ pub fn random_rules(edit rng: random.Rng) -> List<Rule> {
     rules.push(Rule { name: "m{number}", successes: 2 + rng.below(2), builds_on, seen_in })
   }
 
+  for edit rule in rules {
+    if has_limits and rng.below(2) == 0 { rule.lapse_days = 1 + rng.below(max_lapse_days) }
+    if has_limits and rng.below(2) == 0 { rule.lapse_failures = 1 + rng.below(3) }
+  }
+
   rules
+}
+
+// Now and then, some days pass between two attempts. Half of those gaps end at midnight.
+pub fn after_a_break(edit rng: random.Rng, now: Moment) -> Moment {
+  if rng.below(10) > 0 { return now }
+  later = now + 24h * (1 + rng.below(4))
+  if rng.below(2) == 0 { later.round_down(24h) } else { later }
 }
 
 // Mostly unaided successes, so that chains of maneuvers become independent between the faults.
@@ -152,52 +279,73 @@ pub fn Model.random_entry(self, edit rng: random.Rng, now: Moment) -> Entry {
 }
 
 // Gives the attempt to both, and expects the same effect or the same refusal.
-fn record_in_both(edit model: Model, edit real: Learner, attempt: Attempt) {
+fn record_in_both(edit model: Model, edit real: Learner, attempt: Attempt) -> Effect? {
   effect = model.record(attempt) catch expected {
     _ = real.record(attempt) catch Refusal(refusal) {
       expect refusal == expected
-      return
+      return none
     }
 
     panic("the library took an attempt that the model refused")
   }
 
   expect real.record(attempt) == effect
+  effect
 }
 
-// Returns the most maneuvers that one fault took independence from.
-fn compare_with_model(seed: u64) -> Int {
-  var rng = random.new(seed), school = Curriculum.new(["dark", "traffic"])
-  var model = Model { rules: random_rules(edit rng) }
+fn expect_same_standings(model: Model, real: Learner) {
   for rule in model.rules {
-    school.add(rule.name, rule.successes, rule.builds_on, rule.seen_in)
+    skill = real.skill(rule.name)
+    expect Standing {
+      stage: skill.stage,
+      successes: skill.evidence.successes,
+      setback: skill.setback,
+      lapse: skill.lapse,
+    } == model.standing(rule.name)
+  }
+}
+
+// How far some random lessons got.
+data Reach {
+  worst_loss: Int = 0,  // The most maneuvers that one attempt took independence from.
+  effects: List<Effect> = [],
+}
+
+fn compare_with_model(seed: u64, has_limits: Bool = false) -> Reach {
+  var rng = random.new(seed), school = Curriculum.new(["dark", "traffic"])
+  var model = Model { rules: random_rules(edit rng, has_limits) }
+  for rule in model.rules {
+    school.add(
+      rule.name, rule.successes, rule.builds_on, rule.seen_in, rule.lapse_days, rule.lapse_failures,
+    )
   }
 
-  var real = Learner.new(school), now = Moment.epoch(), worst_loss = 0
+  var real = Learner.new(school), now = Moment.epoch(), reach = Reach {}
   for _ in 0..140 {
     now = now + 1m * rng.below(3)  // Some attempts tie.
+    if has_limits { now = after_a_break(edit rng, now) }
     were_independent = real.independent_maneuvers().size
     match model.random_entry(edit rng, now) {
       :introduction(name) => {
         model.introduced.push(name)
         real.introduce(name)
       }
-      :attempt(attempt) => record_in_both(edit model, edit real, attempt)
+      :attempt(attempt) => if record_in_both(edit model, edit real, attempt) is some(effect) {
+        reach.effects.push(effect)
+      }
     }
 
-    for rule in model.rules {
-      skill = real.skill(rule.name)
-      expect Standing {
-        stage: skill.stage,
-        successes: skill.evidence.successes,
-        setback: skill.setback,
-      } == model.standing(rule.name)
-    }
-
-    worst_loss = max(worst_loss, were_independent - real.independent_maneuvers().size)
+    expect_same_standings(model, real)
+    reach.worst_loss = max(reach.worst_loss, were_independent - real.independent_maneuvers().size)
   }
 
-  worst_loss
+  expect real.good_through() == model.rules.map(rule => model.good_through(rule.name))
+  for _ in 0..=max_lapse_days {
+    model.today += 1
+    expect_same_standings(model, real.as_of(model.today))
+  }
+
+  reach
 }
 
 test "the library agrees with the model after every entry" (seed: u64) {
@@ -206,6 +354,23 @@ test "the library agrees with the model after every entry" (seed: u64) {
 
 test "the random lessons get far enough for a fault to demote several maneuvers" {
   var losses = List<Int>()
-  for seed in 0..50 { losses.push(compare_with_model(u64(seed))) }
+  for seed in 0..50 { losses.push(compare_with_model(u64(seed)).worst_loss) }
   expect losses.count(loss => loss >= 3) >= 5
+}
+
+test "the library agrees with the model in a school with limits" (seed: u64) {
+  _ = compare_with_model(seed, has_limits: true)
+}
+
+test "the random lessons get far enough to lapse, hold and restore maneuvers" {
+  var effects = List<Effect>()
+  for seed in 0..30 {
+    effects.append(compare_with_model(u64(seed), has_limits: true).effects)
+  }
+
+  for kind in [Effect.lapsed, :still_lapsed, :still_on_hold, :refreshing, :restored] {
+    expect effects.count(effect => effect == kind) >= 10
+  }
+
+  expect effects.count(effect => effect is :refresher_canceled(_)) >= 10
 }

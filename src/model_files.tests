@@ -1,6 +1,6 @@
 // Writes a random school and its lessons as files, in all the layouts that README.md allows.
 import random
-import ./model { Entry, Model, Rule, conditions, random_rules }
+import ./model { Entry, Model, Rule, after_a_break, conditions, day_number, random_rules }
 import ./model_report { Logged, short_time }
 
 pub data Sample {
@@ -52,6 +52,11 @@ fn write_school(edit rng: random.Rng, rules: [Rule]) -> List<Text> {
     var own = listing(edit rng, "builds-on", rule.builds_on)
     scatter(edit rng, edit own, listing(edit rng, "seen-in", rule.seen_in))
     scatter(edit rng, edit own, [["successes", "{rule.successes}"]])
+    if rule.lapse_days is some(days) { scatter(edit rng, edit own, [["lapse-days", "{days}"]]) }
+    if rule.lapse_failures is some(failures) {
+      scatter(edit rng, edit own, [["lapse-failures", "{failures}"]])
+    }
+
     all.push(["maneuver", rule.name])
     all.extend(own)
   }
@@ -76,9 +81,9 @@ fn entry_words(edit rng: random.Rng, entry: Entry, now: Moment) -> List<Text> {
   }
 }
 
-// The log has only entries that the model accepts.
-pub fn random_sample(edit rng: random.Rng) -> Sample {
-  var model = Model { rules: random_rules(edit rng) }, order = List<Text>()
+// The log has only entries that the model accepts. The model is left on a day that's no earlier.
+pub fn random_sample(edit rng: random.Rng, has_limits: Bool = false) -> Sample {
+  var model = Model { rules: random_rules(edit rng, has_limits) }, order = List<Text>()
   var shuffled = copy model.rules
   rng.shuffle(edit shuffled)
   for rule in shuffled { add_in_order(model, rule.name, edit order) }
@@ -87,6 +92,7 @@ pub fn random_sample(edit rng: random.Rng) -> Sample {
   var now = Moment.from_seconds(1_830_290_400), log = List<Text>(), logged = List<Logged>()
   for _ in 0..rng.below(120) {
     now = now + (rng.choice([0s, 10s, 1m, 1m, 10m, 9h]) else panic("there are gaps"))
+    if has_limits { now = after_a_break(edit rng, now) }
     entry = model.random_entry(edit rng, now)
     match entry {
       :introduction(name) => {
@@ -101,6 +107,7 @@ pub fn random_sample(edit rng: random.Rng) -> Sample {
     }
   }
 
+  model.today = day_number(now) + rng.below(4)
   Sample { model, order, school: write_school(edit rng, shuffled), log, logged }
 }
 

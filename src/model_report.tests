@@ -1,4 +1,5 @@
 // What the command should print, worked out from the model and not from the steps' effects.
+import time
 import ./attempt { Attempt }
 import ./model { Model, Rule, Seen }
 import ./skill { Effect }
@@ -10,6 +11,8 @@ pub fn short_time(moment: Moment) -> Text {
   full = "{moment}"  // As in 2027-01-04T09:30:00Z.
   "{full[..10]} {if full[17..19] == "00" { full[11..16] } else { full[11..19] }}"
 }
+
+pub fn date_text(day: Int) -> Text { "{time.Date.from_day_number(day)}" }
 
 // `order` has the maneuvers' names, in the order that the report should list them.
 pub fn expected_standings(model: Model, order: [Text], logged: [Logged]) -> Text {
@@ -37,9 +40,22 @@ fn progress(model: Model, rule: Rule) -> List<Text> {
   standing = model.standing(rule.name)
   count = standing.successes.size
   var lines = List<Text>()
-  if standing.stage == :independent {
+  waiting = rule.builds_on.filter(other => model.standing(other).stage != :independent)
+  if standing.is_earned() {
     earned_at = standing.successes[count - 1].at
     lines.push("Earned on {short_time(earned_at)}, with {count} successes")
+    if standing.lapse is some(lapse) {
+      lines.push("Lapsed on {date_text(lapse.day)}, through {lapse.cause.name.replace("_", " ")}")
+    }
+
+    if not waiting.is_empty() { lines.push("Waiting for: {waiting.join(", ")}") }
+    if standing.stage == :lapsed {
+      lines.push(
+        "Refresher successes: {if standing.lapse?.refresher is none { 0 } else { 1 }} (needs 2)"
+      )
+    }
+
+    if model.good_through(rule.name) is some(day) { lines.push("Good through {date_text(day)}") }
     failures = model.log.count(seen => {
       seen.attempt.maneuver == rule.name
         and seen.attempt.outcome == :failure
@@ -54,7 +70,6 @@ fn progress(model: Model, rule: Rule) -> List<Text> {
     lines.push("Set back by the critical fault in {fault.maneuver} on {short_time(fault.at)}")
   }
 
-  waiting = rule.builds_on.filter(other => model.standing(other).stage != :independent)
   if not waiting.is_empty() { lines.push("Waiting for: {waiting.join(", ")}") }
   lines.push("Successes that count: {count} (needs {rule.successes})")
   covered = standing.successes.flat_map(success => success.conditions)
@@ -69,7 +84,7 @@ fn not_counted(model: Model, rule: Rule) -> List<Text> {
   for seen in model.log {
     was = seen.before[name]
     if model.is_hit(name, seen) { lost += was.successes.size }
-    if seen.attempt.maneuver != name or was.stage == :independent { continue }
+    if seen.attempt.maneuver != name or was.is_earned() { continue }
     match seen.attempt.outcome {
       :success if seen.attempt.help != :unaided => helped += 1
       :success if not seen.is_ready(rule) => early += 1
