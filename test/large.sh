@@ -42,3 +42,23 @@ status=0
 "$PROGRAM" school log > out 2>&1 || status=$?
 [ "$status" = 1 ] || { echo "expected to exit with 1, but got $status"; exit 1; }
 expect_count 1 'line 400001: this attempt happened before the one on line 200000, at 2027-01-03 07:33:20$'
+
+# The chain again, with limits on every maneuver. Practice at the top keeps it all up for a year.
+awk '{ print } /^maneuver/ { print "  lapse-days 30\n  lapse-failures 1" }' chain > limited
+awk 'BEGIN {
+  for (i = 1; i <= 100000; i++) print "m" i " success unaided\nm" i " success unaided"
+}' | stamp > log
+awk 'BEGIN { for (month = 1; month <= 12; month++) for (day = 4; day <= 28; day++)
+  printf "2027-%02d-%02d 09:00 m100000 success unaided\n", month, day
+}' >> log
+"$PROGRAM" --on 2028-01-27 limited log > out
+expect_count 100000 'Good through 2028-01-27$'
+"$PROGRAM" --on 2028-01-28 limited log > out
+expect_count 100000 'Lapsed on 2028-01-28, through lack of practice$'
+
+# One failure in the middle puts the upper half on hold.
+echo '2027-12-29 09:00 m50001 failure prompted' >> log
+"$PROGRAM" --history --on 2027-12-29 limited log > out
+expect_count 50000 ': independent$'
+expect_count 1 '^m50001: lapsed$'
+expect_count 49999 ': on hold$'
