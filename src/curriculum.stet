@@ -22,7 +22,6 @@ pub data Maneuver {
 pub type Curriculum {
   pub readonly conditions: Set<Text>,
   pub readonly maneuvers: List<Maneuver> = [],
-  pub readonly has_day_limits: Bool = false,
   ids: Map<Text, ManeuverId> = Map(),
 }
   // A maneuver comes after all that it builds on, so none can build on itself.
@@ -38,7 +37,6 @@ pub type Curriculum {
   // Help or a mistake can't pass for a condition of a success.
   claim every condition in @conditions { not is_reserved(condition) }
 
-  claim @has_day_limits == @maneuvers.any(maneuver => maneuver.lapse_days is not none)
   claim every name, id in @ids { id < @maneuvers.size and @maneuvers[id].name == name }
   claim every id, maneuver in @maneuvers { @ids.get(maneuver.name) == id }
 
@@ -144,7 +142,6 @@ pub fn Curriculum.add(
 
   @ids[name] = @maneuvers.size
   @maneuvers.push(maneuver)
-  if lapse_days is not none { @has_day_limits = true }
 }
 
 fn check_limit(given: Int?) -> Limit? {
@@ -158,6 +155,10 @@ pub fn Curriculum.id_of(self, name: Str) -> ManeuverId {
   claim if succeeds { result < @maneuvers.size and @maneuvers[result].name == name }
 
   @ids.get(name) else fail Problem.unknown_maneuver(name)
+}
+
+pub fn Curriculum.has_day_limits(self) -> Bool {
+  @maneuvers.any(maneuver => maneuver.lapse_days is not none)
 }
 
 pub fn Curriculum.check_conditions(self, conditions: [Text]) {

@@ -10,6 +10,9 @@ const days_per_400_years = 146_097
 
 pub fn day_of(moment: Moment) -> Day { moment.micros().floor_div(micros_per_day) }
 
+// `other` may be none, for no day yet.
+pub fn sooner(day: Day, other: Day?) -> Day { min(day, other else day) }
+
 // Writes a day as the log does. The calendar repeats every 400 years, which gives the dates that
 // come after the year 9999.
 pub fn day_text(day: Day) -> Text {

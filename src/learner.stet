@@ -1,7 +1,7 @@
 // One learner's progress through a curriculum. This is the library's main module.
 import ./attempt { Attempt }
 import ./curriculum { Curriculum, Maneuver, ManeuverId, rests_on }
-import ./day { Day, day_of }
+import ./day { Day, day_of, sooner }
 import ./practice
 import ./skill { Effect, Skill }
 
@@ -15,6 +15,10 @@ pub type Learner {
   // The day of each maneuver's last clean success. It isn't in `skills`, because a critical fault
   // mustn't take that practice away from the maneuvers beneath.
   pub readonly practiced: List<Day?>,
+
+  // No maneuver's days run out before the end of this one, or ever if it's none. Without it, the
+  // whole curriculum would be searched on each new day.
+  safe_through: Day? = none,
 }
   claim @skills.size == @curriculum.maneuvers.size
 
@@ -185,12 +189,17 @@ pub fn Learner.as_of(take self, day: Day) -> Learner {
 // Lapses each maneuver whose days have run out by the start of `day`.
 fn Learner.advance_to(edit self, day: Day) {
   if @today is some(today) and day < today { fail Refusal.day_is_past }
-  if @today == day { return }
   @today = day
-  if not @curriculum.has_day_limits { return }
+  if day <= (@safe_through else day) { return }
 
+  @safe_through = none
   for id, deadline in practice.deadlines(@curriculum, @practiced) {
-    if deadline is some(last) { @skills[id].age(last, day) }
+    last = deadline else continue
+    if last < day {
+      @skills[id].expire(last + 1)
+    } else {
+      @safe_through = sooner(last, @safe_through)
+    }
   }
 
   update_holds(edit @skills, @curriculum)
@@ -259,7 +268,8 @@ pub fn Learner.record(edit self, attempt: Attempt) -> Effect {
 
   if @latest is some(latest) and attempt.at < latest { fail Refusal.out_of_order }
 
-  @advance_to(day_of(attempt.at))
+  today = day_of(attempt.at)
+  @advance_to(today)
   is_ready = @waiting_for(id).is_empty()
 
   // A success that's about to count can't tie with a fault at or beneath its maneuver.
@@ -267,7 +277,10 @@ pub fn Learner.record(edit self, attempt: Attempt) -> Effect {
   @history[(id, attempt.at)] = attempt
   @latest = attempt.at
   if attempt.outcome == :success and attempt.help == :unaided and is_ready {
-    @practiced[id] = @today
+    @practiced[id] = today
+    if @curriculum.maneuvers[id].lapse_days is some(limit) {
+      @safe_through = sooner(today + limit, @safe_through)
+    }
   }
 
   effect: Effect = match attempt.outcome {

@@ -25,7 +25,7 @@ fn explain(options: Options) -> Text {
     fail BadFile { file: options.curriculum, line }
   }
 
-  if school.has_day_limits and options.on is none { fail NoDay {} }
+  if school.has_day_limits() and options.on is none { fail NoDay {} }
 
   log = io.read_text(options.log.path())
   replay = lesson_log.replay(school, log, options.on) catch BadLine(line) {

@@ -1,7 +1,7 @@
 // How long practice keeps each maneuver from lapsing. Throughout, `practiced` has the day of each
 // maneuver's own last clean success, by its id.
 import ./curriculum { Curriculum }
-import ./day { Day }
+import ./day { Day, sooner }
 
 // The earliest deadline of each maneuver and all that are beneath it.
 pub fn earliest_deadlines(curriculum: Curriculum, practiced: [Day?]) -> List<Day?> {
@@ -10,7 +10,7 @@ pub fn earliest_deadlines(curriculum: Curriculum, practiced: [Day?]) -> List<Day
   var days = deadlines(curriculum, practiced)
   for id, maneuver in curriculum.maneuvers {
     for other in maneuver.prerequisites {
-      if days[other] is some(day) { days[id] = min(days[id] else day, day) }
+      if days[other] is some(day) { days[id] = sooner(day, days[id]) }
     }
   }
 

@@ -120,11 +120,10 @@ pub fn Skill.stumble(edit self, maneuver: Maneuver, attempt: Attempt) -> Effect 
   :canceled(success.at)
 }
 
-// `deadline` is the last day that the maneuver's limit allows without further practice.
-pub fn Skill.age(edit self, deadline: Day, today: Day) {
-  if @stage is :independent | :on_hold and deadline < today {
-    @lapse_on(deadline + 1, :lack_of_practice)
-  }
+// The maneuver's days ran out at the start of `day`. That lapses it, if it's earned and hasn't
+// lapsed already.
+pub fn Skill.expire(edit self, day: Day) {
+  if @stage is :independent | :on_hold { @lapse_on(day, :lack_of_practice) }
 }
 
 // The effect of an attempt that leaves an earned maneuver at its stage.
