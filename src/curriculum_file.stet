@@ -246,7 +246,8 @@ pub spec fn is_under(written: [Line], head: Int, at: Int) -> Bool {
 pub spec fn is_understood(written: [Line], at: Int) -> Bool {
   line = written.get(at) else return false
   keyword = line.words.get(0) else return false
-  is_requirement = keyword == "successes" or keyword == "builds-on" or keyword == "seen-in"
+  is_requirement =
+    keyword is "successes" | "builds-on" | "seen-in" | "lapse-days" | "lapse-failures"
   is_below_heading = any head in 0..at { is_heading(written[head]) }
   is_heading(line) or if is_below_heading { is_requirement } else { keyword == "conditions" }
 }
@@ -256,6 +257,25 @@ pub spec fn asks(written: [Line], head: Int, end: Int, keyword: Str, word: Str) 
   any at in 0..end {
     is_under(written, head, at) and lists(written[at], keyword, word)
   }
+}
+
+// Whether `limit` is what the lines under the heading at `head`, and before `end`, give after
+// `keyword`. It's none if they give nothing.
+pub spec fn is_limit_asked(
+  written: [Line],
+  head: Int,
+  end: Int,
+  keyword: Str,
+  limit: Limit?,
+) -> Bool {
+  (limit is none or any word: Text { asks(written, head, end, keyword, word) })
+    and every word: Text {
+      if asks(written, head, end, keyword, word) { is_number(word, limit) }
+    }
+}
+
+pub spec fn is_number(word: Str, limit: Limit?) -> Bool {
+  limit is some(count) and parsed_int(word) == count
 }
 
 // Whether `maneuver` has just the name and requirements that go with the heading at `head`.
@@ -268,6 +288,8 @@ pub spec fn is_as_written(
   end = written.size
   0 <= head < end
     and lists(written[head], "maneuver", maneuver.name)
+    and is_limit_asked(written, head, end, "lapse-days", maneuver.lapse_days)
+    and is_limit_asked(written, head, end, "lapse-failures", maneuver.lapse_failures)
     and (any word: Text { asks(written, head, end, "successes", word) })
     and every word: Text {
       (if asks(written, head, end, "successes", word) {
@@ -279,7 +301,8 @@ pub spec fn is_as_written(
 }
 
 // Whether `maneuver` goes with the heading at `head`, and every word that follows a keyword under
-// that heading is one of its conditions, one of its prerequisites or its number of successes.
+// that heading is the limit that the line names, or else one of its conditions, one of its
+// prerequisites or its number of successes.
 pub spec fn requires_all_listed(
   maneuvers: [Maneuver],
   maneuver: Maneuver,
@@ -291,9 +314,13 @@ pub spec fn requires_all_listed(
     and every at, line in written {
       if is_under(written, head, at) and not is_heading(line) {
         every word in line.words[1..] {
-          maneuver.conditions.has(word)
-            or builds_on(maneuvers, maneuver, word)
-            or parsed_int(word) == maneuver.successes_needed
+          match line.words[0] {
+            "lapse-days" => is_number(word, maneuver.lapse_days)
+            "lapse-failures" => is_number(word, maneuver.lapse_failures)
+            else => maneuver.conditions.has(word)
+              or builds_on(maneuvers, maneuver, word)
+              or parsed_int(word) == maneuver.successes_needed
+          }
         }
       }
     }
@@ -308,6 +335,8 @@ spec fn Draft.is_read_from(self, written: [Line], end: Int) -> Bool {
   0 <= @head < end <= written.size
     and is_heading(written[@head])
     and written[@head].words[1] == @name
+    and is_limit_asked(written, @head, end, "lapse-days", @lapse_days)
+    and is_limit_asked(written, @head, end, "lapse-failures", @lapse_failures)
     and (@successes is none or any word: Text { asks(written, @head, end, "successes", word) })
     and every word: Text {
       (if asks(written, @head, end, "successes", word) {
@@ -320,10 +349,14 @@ spec fn Draft.is_read_from(self, written: [Line], end: Int) -> Bool {
 
 // Whether `maneuver`, one of `maneuvers`, has just the draft's name and requirements.
 spec fn Draft.became(self, maneuver: Maneuver, maneuvers: [Maneuver]) -> Bool {
-  maneuver.name == @name and @successes == maneuver.successes_needed and every word: Text {
-    maneuver.conditions.has(word) == @seen_in.has(word)
-      and builds_on(maneuvers, maneuver, word) == @builds_on.has(word)
-  }
+  maneuver.name == @name
+    and @successes == maneuver.successes_needed
+    and @lapse_days == maneuver.lapse_days
+    and @lapse_failures == maneuver.lapse_failures
+    and every word: Text {
+      maneuver.conditions.has(word) == @seen_in.has(word)
+        and builds_on(maneuvers, maneuver, word) == @builds_on.has(word)
+    }
 }
 
 // Only requirements are understood under a heading, and each of those is kept.
