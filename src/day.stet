@@ -8,7 +8,11 @@ pub type Day = Int
 const micros_per_day = 86_400_000_000
 const days_per_400_years = 146_097
 
-pub fn day_of(moment: Moment) -> Day { moment.micros().floor_div(micros_per_day) }
+pub fn day_of(moment: Moment) -> Day {
+  claim result * 24 * 3600 * 1_000_000 <= moment.micros() < (result + 1) * 24 * 3600 * 1_000_000
+
+  moment.micros().floor_div(micros_per_day)
+}
 
 // `other` may be none, for no day yet.
 pub fn sooner(day: Day, other: Day?) -> Day { min(day, other else day) }
