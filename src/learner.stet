@@ -2,8 +2,8 @@
 import ./attempt { Attempt }
 import ./curriculum { Curriculum, Maneuver, ManeuverId, rests_on }
 import ./day { Day, day_of, sooner }
-import ./practice
-import ./skill { Effect, Skill }
+import ./practice { is_kept_up }
+import ./skill { Effect, Lapse, Skill }
 
 pub type Learner {
   pub readonly curriculum: Curriculum,
@@ -20,7 +20,7 @@ pub type Learner {
   // whole curriculum would be searched on each new day.
   safe_through: Day? = none,
 }
-  claim @skills.size == @curriculum.maneuvers.size
+  claim @skills.size == @curriculum.maneuvers.size and @practiced.size == @skills.size
 
   // The history files each attempt under its own maneuver and time.
   claim every (id, at), attempt in @history {
@@ -36,9 +36,30 @@ pub type Learner {
     every condition in attempt.conditions { @curriculum.conditions.has(condition) }
   }
 
-  // A maneuver is independent exactly when the successes that count are enough.
+  // A maneuver is earned exactly when the successes that count are enough.
   claim every id, skill in @skills {
-    (skill.stage == :independent) == is_enough(skill.evidence.successes, @curriculum.maneuvers[id])
+    has_earned(skill) == is_enough(skill.evidence.successes, @curriculum.maneuvers[id])
+  }
+
+  // One that's earned and isn't lapsed is independent exactly when its prerequisites are.
+  claim every skill in @skills { (skill.stage == :lapsed) == (skill.lapse is not none) }
+  claim every id in 0..@skills.size { is_held_rightly(@skills, @curriculum.maneuvers, id) }
+
+  // One that isn't lapsed is within both of its limits.
+  claim every id, skill in @skills {
+    (can_lapse(skill) or skill.failures == 0)
+      and if @curriculum.maneuvers[id].lapse_failures is some(limit) { skill.failures < limit }
+  }
+
+  claim every id, skill in @skills {
+    if can_lapse(skill) and @curriculum.maneuvers[id].lapse_days is not none {
+      @safe_through is some(safe) and is_kept_up(@curriculum.maneuvers, @practiced, id, safe)
+    }
+  }
+
+  claim if @safe_through is some(safe) { @today is some(today) and today <= safe }
+  claim every last in @practiced {
+    if last is some(day) { @today is some(today) and day <= today }
   }
 
   // Only an unaided success that was recorded for this maneuver counts toward it.
@@ -53,10 +74,10 @@ pub type Learner {
   // No observation counts twice.
   claim every skill in @skills { are_in_strict_order(skill.evidence.successes) }
 
-  // Nothing counts toward a maneuver unless its prerequisites are independent.
+  // Nothing counts toward a maneuver unless its prerequisites are earned.
   claim every id, skill in @skills {
     every prerequisite in @curriculum.maneuvers[id].prerequisites {
-      skill.evidence.successes.is_empty() or @skills[prerequisite].stage == :independent
+      skill.evidence.successes.is_empty() or has_earned(@skills[prerequisite])
     }
   }
 
@@ -74,7 +95,7 @@ pub type Learner {
   // not once the maneuver is earned back.
   claim every id, skill in @skills {
     if skill.setback is some(fault) {
-      skill.stage != :independent and fault.outcome == :critical and any root in 0..@skills.size {
+      not has_earned(skill) and fault.outcome == :critical and any root in 0..@skills.size {
         @history.get((root, fault.at)) == fault and rests_on(@curriculum.maneuvers, id, root)
       }
     }
@@ -107,7 +128,8 @@ pub Refusal is Shown {
 
 pub fn Learner.new(take curriculum: Curriculum) -> Learner {
   claim identical(result.curriculum, old curriculum)
-  claim result.history.is_empty() and result.latest is none
+  claim result.history.is_empty() and result.latest is none and result.today is none
+  claim every last in result.practiced { last is none }
   claim every skill in result.skills {
     skill.stage == :not_introduced and skill.evidence.successes.is_empty() and skill.setback is none
   }
@@ -155,6 +177,32 @@ pub fn Learner.waiting_for(self, id: ManeuverId) -> List<ManeuverId> {
 // For each maneuver, by its id, the last day on which it will be independent if there are no
 // further attempts. That's none if it isn't independent, or if no limit on days applies to it.
 pub fn Learner.good_through(self) -> List<Day?> {
+  spec maneuvers = @curriculum.maneuvers
+  claim result.size == @skills.size
+  claim every id, found in result {
+    if found is some(last) {
+      @skills[id].stage == :independent
+        and @lasts(id, last)
+        and not @lasts(id, last + 1)
+        and @today is some(today)
+        and today <= last
+    } else {
+      @skills[id].stage != :independent or every root, maneuver in maneuvers {
+        if rests_on(maneuvers, id, root) { maneuver.lapse_days is none }
+      }
+    }
+  }
+
+  prove every id, skill in @skills {
+    every root, beneath in @skills {
+      if skill.stage == :independent and rests_on(maneuvers, id, root) {
+        beneath.stage == :independent
+      }
+    }
+  } by {
+    independence_goes_all_the_way_down(self, id, root)
+  }
+
   var days = practice.earliest_deadlines(@curriculum, @practiced)
   for id, skill in @skills {
     if skill.stage != :independent { days[id] = none }
@@ -181,6 +229,9 @@ pub fn Learner.introduce(edit self, maneuver: Str) {
 // The learner as they stand at the end of `day`, if they make no further attempts. The caller's own
 // Learner is left as it was, so it can still take attempts from before that day.
 pub fn Learner.as_of(take self, day: Day) -> Learner {
+  claim fails == ((old self).today is some(today) and day < today)
+  claim if succeeds { result.has_aged_from(old self, day) }
+
   var later = self
   later.advance_to(day)
   later
@@ -188,21 +239,43 @@ pub fn Learner.as_of(take self, day: Day) -> Learner {
 
 // Lapses each maneuver whose days have run out by the start of `day`.
 fn Learner.advance_to(edit self, day: Day) {
+  claim fails == (old @today is some(today) and day < today)
+  claim if fails { identical(self, old self) } else { @has_aged_from(old self, day) }
+
   if @today is some(today) and day < today { fail Refusal.day_is_past }
   @today = day
   if day <= (@safe_through else day) { return }
 
-  @safe_through = none
-  for id, deadline in practice.deadlines(@curriculum, @practiced) {
-    last = deadline else continue
-    if last < day {
-      @skills[id].expire(last + 1)
+  deadlines = practice.deadlines(@curriculum, @practiced)
+  @safe_through = expire_overdue(edit @skills, deadlines, day)
+  update_holds(edit @skills, @curriculum, first: 0)
+}
+
+// Lapses the skills whose deadlines are before `today`, and returns the soonest that's still to
+// come.
+fn expire_overdue(edit skills: [Skill], deadlines: [Day?], today: Day) -> Day? {
+  require skills.size == deadlines.size
+  claim every id, was in old skills {
+    if can_lapse(was) and deadlines[id] is some(last) and last < today {
+      is_lapsed_from(skills[id], was)
+        and skills[id].lapse == Lapse { day: last + 1, cause: :lack_of_practice }
     } else {
-      @safe_through = sooner(last, @safe_through)
+      identical(skills[id], was)
     }
   }
 
-  update_holds(edit @skills, @curriculum)
+  claim if result is some(soonest) { today <= soonest }
+  claim every deadline in deadlines {
+    if deadline is some(last) and today <= last { result is some(soonest) and soonest <= last }
+  }
+
+  var next: Day? = none
+  for id, deadline in deadlines {
+    last = deadline else continue
+    if last < today { skills[id].expire(last + 1) } else { next = sooner(last, next) }
+  }
+
+  next
 }
 
 // Records an attempt, and says what it did. Attempts have to come in the order that they happened,
@@ -227,36 +300,36 @@ pub fn Learner.record(edit self, attempt: Attempt) -> Effect {
     }
   }
 
-  // A new one changes just what `follows` says.
+  // A new one first lets the days pass. It then changes just what `follows` says, and the effect
+  // that's returned is what happened.
   claim every own, maneuver in maneuvers {
     if maneuver.name == attempt.maneuver and not before.history.has((own, attempt.at)) {
       succeeds == before.is_acceptable(attempt)
-        and if succeeds { result != :repeated and @follows(before, own, attempt) }
+        and if succeeds {
+          result != :repeated
+            and @follows(before.as_of(day_of(attempt.at)), own, attempt)
+            and @is_told_by(result, before.as_of(day_of(attempt.at)), own, attempt)
+        }
     }
   }
 
-  // The effect that's returned is what happened.
-  claim every own, maneuver in maneuvers {
-    if maneuver.name == attempt.maneuver and succeeds and result != :repeated {
-      @is_told_by(result, before, own, attempt)
-    }
-  }
-
-  // Whatever the other rules say, a learner is only ever trusted with more for an unaided success
-  // at that very maneuver, and with less for a dangerous mistake in it or beneath it.
+  // The days that pass cost no successes, and undo no introduction.
   claim every id, was in before.skills {
-    if was.stage != :independent and @skills[id].stage == :independent {
-      (attempt.maneuver, attempt.outcome, attempt.help) == (maneuvers[id].name, :success, :unaided)
+    if succeeds {
+      @skills[id].evidence.successes
+        == left_after(was.evidence.successes, maneuvers[id].name, attempt, result)
     }
   }
 
   claim every id, was in before.skills {
-    if was.stage == :independent and @skills[id].stage != :independent {
-      attempt.outcome == :critical and any root, maneuver in maneuvers {
-        maneuver.name == attempt.maneuver and rests_on(maneuvers, id, root)
-      }
-    }
+    was.stage == :not_introduced or @skills[id].stage != :not_introduced
   }
+
+  // Whatever the other rules say, a learner is only ever trusted with more for an unaided success,
+  // and with less for a dangerous mistake or a lapse. Nothing moves up above a lapsed maneuver.
+  claim every id in 0..maneuvers.size { @is_only_won_fairly(before, attempt, id) }
+  claim every id in 0..maneuvers.size { @is_only_lost_fairly(before, attempt, id) }
+  claim every id in 0..maneuvers.size { @gains_nothing_above_a_lapse(before, id) }
 
   id = @curriculum.id_of(attempt.maneuver)
   @curriculum.check_conditions(attempt.conditions)
@@ -268,8 +341,39 @@ pub fn Learner.record(edit self, attempt: Attempt) -> Effect {
 
   if @latest is some(latest) and attempt.at < latest { fail Refusal.out_of_order }
 
-  today = day_of(attempt.at)
-  @advance_to(today)
+  @advance_to(day_of(attempt.at))
+  spec morning = self
+  effect = @apply(id, attempt)
+  prove every other, was in before.skills {
+    @skills[other].evidence.successes
+      == left_after(was.evidence.successes, maneuvers[other].name, attempt, effect)
+  } by {
+    effect_accounts_for_successes(self, morning, before, id, attempt, effect, other)
+  }
+
+  prove every other in 0..maneuvers.size { @is_only_won_fairly(before, attempt, other) } by {
+    wins_are_fair(self, morning, before, id, attempt, other)
+  }
+
+  prove every other in 0..maneuvers.size { @is_only_lost_fairly(before, attempt, other) } by {
+    losses_are_fair(self, morning, before, id, attempt, other)
+  }
+
+  prove every other in 0..maneuvers.size { @gains_nothing_above_a_lapse(before, other) } by {
+    a_lapse_stops_gains(self, morning, before, id, attempt, other)
+  }
+
+  effect
+}
+
+// Takes a new attempt at the maneuver `id`, which `record` has accepted, on the attempt's own day.
+fn Learner.apply(edit self, id: ManeuverId, attempt: Attempt) -> Effect {
+  proved require id < @skills.size and @curriculum.maneuvers[id].name == attempt.maneuver
+  proved require not @history.has((id, attempt.at)) and @is_acceptable(attempt)
+  proved require @today == day_of(attempt.at)
+  claim @follows(old self, id, attempt)
+  claim @is_told_by(result, old self, id, attempt)
+
   is_ready = @waiting_for(id).is_empty()
 
   // A success that's about to count can't tie with a fault at or beneath its maneuver.
@@ -277,6 +381,7 @@ pub fn Learner.record(edit self, attempt: Attempt) -> Effect {
   @history[(id, attempt.at)] = attempt
   @latest = attempt.at
   if attempt.outcome == :success and attempt.help == :unaided and is_ready {
+    today = day_of(attempt.at)
     @practiced[id] = today
     if @curriculum.maneuvers[id].lapse_days is some(limit) {
       @safe_through = sooner(today + limit, @safe_through)
@@ -289,17 +394,24 @@ pub fn Learner.record(edit self, attempt: Attempt) -> Effect {
     :critical => :demoted(demote(edit @skills, @curriculum, id, attempt))
   }
 
-  if effect is :lapsed | :restored { update_holds(edit @skills, @curriculum) }
+  if effect is :lapsed | :restored { update_holds(edit @skills, @curriculum, first: id + 1) }
   effect
 }
 
-// Each earned maneuver that isn't lapsed is on hold, unless all beneath it are independent.
-fn update_holds(edit skills: [Skill], curriculum: Curriculum) {
-  require skills.size == curriculum.maneuvers.size
+// Each earned maneuver that isn't lapsed is on hold, unless all beneath it are independent. Those
+// before `first` have to be right already.
+fn update_holds(edit skills: [Skill], curriculum: Curriculum, first: ManeuverId) {
+  require first <= skills.size == curriculum.maneuvers.size
+  claim every id, was in old skills {
+    if id < first { identical(skills[id], was) } else { differs_only_in_hold(skills[id], was) }
+  }
+
+  claim every id in first..skills.size { is_held_rightly(skills, curriculum.maneuvers, id) }
 
   // Prerequisites come first, so one pass reaches the indirect ones too.
-  for id, maneuver in curriculum.maneuvers {
+  for id in first..skills.size {
     if skills[id].stage is :independent | :on_hold {
+      maneuver = curriculum.maneuvers[id]
       is_ready = maneuver.prerequisites.all(other => skills[other].stage == :independent)
       skills[id].stage = if is_ready { :independent } else { :on_hold }
     }
@@ -349,6 +461,75 @@ pub spec fn is_enough(successes: [Attempt], maneuver: Maneuver) -> Bool {
   }
 }
 
+pub spec fn has_earned(skill: Skill) -> Bool { can_lapse(skill) or skill.stage == :lapsed }
+
+pub spec fn can_lapse(skill: Skill) -> Bool {
+  skill.stage == :independent or skill.stage == :on_hold
+}
+
+pub spec fn has_support(skills: [Skill], maneuver: Maneuver) -> Bool {
+  every other in maneuver.prerequisites {
+    other < skills.size and skills[other].stage == :independent
+  }
+}
+
+pub spec fn is_held_rightly(skills: [Skill], maneuvers: [Maneuver], id: Size) -> Bool {
+  id < skills.size
+    and id < maneuvers.size
+    and if can_lapse(skills[id]) {
+      (skills[id].stage == :independent) == has_support(skills, maneuvers[id])
+    }
+}
+
+pub spec fn differs_only_in_hold(after: Skill, before: Skill) -> Bool {
+  identical(after, Skill { ..before, stage: after.stage })
+    and if can_lapse(before) { can_lapse(after) } else { after.stage == before.stage }
+}
+
+// Whether the skill has just lapsed, and has kept the successes that earned it.
+pub spec fn is_lapsed_from(after: Skill, before: Skill) -> Bool {
+  identical(after, Skill { ..before, stage: :lapsed, failures: 0, lapse: after.lapse })
+    and after.lapse is some(lapse)
+    and lapse.refresher is none
+}
+
+// Whether the skill has come any nearer to being earned or restored.
+pub spec fn has_gained(after: Skill, before: Skill) -> Bool {
+  after.evidence.successes.size > before.evidence.successes.size
+    or (after.lapse?.refresher is not none and after.lapse?.refresher != before.lapse?.refresher)
+    or (can_lapse(after) and not can_lapse(before))
+}
+
+// Whether the maneuver and all beneath it are within their `lapse_days` on that day.
+pub spec fn Learner.lasts(self, id: Int, day: Int) -> Bool {
+  every root in 0..@skills.size {
+    if rests_on(@curriculum.maneuvers, id, root) {
+      is_kept_up(@curriculum.maneuvers, @practiced, root, day)
+    }
+  }
+}
+
+// Whether this is what `before` should become by `day`, with no attempts.
+pub spec fn Learner.has_aged_from(self, before: Learner, day: Day) -> Bool {
+  maneuvers = before.curriculum.maneuvers
+  @today == day
+    and identical(@curriculum, before.curriculum)
+    and identical(@history, before.history)
+    and @latest == before.latest
+    and @practiced == before.practiced
+    and every id, was in before.skills {
+      if can_lapse(was) and not is_kept_up(maneuvers, before.practiced, id, day) {
+        is_lapsed_from(@skills[id], was)
+          and @skills[id].lapse is some(lapse)
+          and lapse.cause == :lack_of_practice
+          and is_kept_up(maneuvers, before.practiced, id, lapse.day - 1)
+          and not is_kept_up(maneuvers, before.practiced, id, lapse.day)
+      } else {
+        differs_only_in_hold(@skills[id], was)
+      }
+    }
+}
+
 pub spec fn are_in_strict_order(attempts: [Attempt]) -> Bool {
   every later in 0..attempts.size {
     every earlier in 0..later { attempts[earlier].at < attempts[later].at }
@@ -364,38 +545,82 @@ pub spec fn is_same_observation(a: Attempt, b: Attempt) -> Bool {
 // A new attempt at a known maneuver is taken if its conditions are known and it isn't late.
 pub spec fn Learner.is_acceptable(self, attempt: Attempt) -> Bool {
   attempt.conditions.all(condition => @curriculum.conditions.has(condition))
-    and if @latest is some(latest) { latest <= attempt.at }
+    and (if @latest is some(latest) { latest <= attempt.at })
+    and if @today is some(today) { today <= day_of(attempt.at) }
 }
 
-// Whether this is what `before` should become after a new attempt at the maneuver `own`.
+// Whether this is what `before` should become after a new attempt at the maneuver `own`, on the
+// same day.
 pub spec fn Learner.follows(self, before: Learner, own: ManeuverId, attempt: Attempt) -> Bool {
   @history.get((own, attempt.at)) == attempt
     and @latest == attempt.at
+    and @today == before.today
+    and identical(@curriculum, before.curriculum)
+    and (every id, last in before.practiced {
+      @practiced[id]
+        == if id == own and before.is_clean(own, attempt) { before.today } else { last }
+    })
     and (every key, earlier in before.history { @history.get(key) == earlier })
     and @history.values() == before.history.values() + [attempt]
     and every id, was in before.skills {
       if attempt.outcome == :critical and rests_on(before.curriculum.maneuvers, id, own) {
         is_set_back(@skills[id], was, attempt, id == own)
-      } else if id == own and was.stage != :independent {
+      } else if id == own and has_earned(was) {
+        before.is_upkeep(@skills[id], own, attempt)
+      } else if id == own {
         @skills[id].evidence.successes == before.successes_after(own, attempt)
           and if @skills[id].stage == :independent {
             @skills[id].setback is none
           } else {
             @skills[id].stage == :practicing and @skills[id].setback == was.setback
           }
+          and @skills[id].failures == 0
+      } else if attempt.outcome != :critical
+          and @skills[own].stage != before.skills[own].stage
+          and has_earned(before.skills[own]) {
+        differs_only_in_hold(@skills[id], was)
       } else {
         identical(@skills[id], was)
       }
     }
 }
 
-// The successes that count after a success or a failure at a maneuver that isn't independent.
+pub spec fn Learner.is_clean(self, own: ManeuverId, attempt: Attempt) -> Bool {
+  (attempt.outcome, attempt.help) == (:success, :unaided)
+    and has_support(@skills, @curriculum.maneuvers[own])
+}
+
+// Whether `after` is what a success or a failure should make of a maneuver that's earned.
+pub spec fn Learner.is_upkeep(self, after: Skill, own: ManeuverId, attempt: Attempt) -> Bool {
+  was = @skills[own]
+  is_failure = attempt.outcome == :failure
+  if not is_failure and not @is_clean(own, attempt) { return identical(after, was) }
+
+  if was.lapse is some(lapse) {
+    return if is_failure {
+      identical(after, Skill { ..was, lapse: Lapse { ..lapse, refresher: none } })
+    } else if lapse.refresher is none {
+      identical(after, Skill { ..was, lapse: Lapse { ..lapse, refresher: attempt.at } })
+    } else {
+      identical(after, Skill { ..was, stage: :independent, lapse: none })
+    }
+  }
+
+  if not is_failure { return identical(after, Skill { ..was, failures: 0 }) }
+  limit = @curriculum.maneuvers[own].lapse_failures else return identical(after, was)
+  if was.failures + 1 == limit {
+    is_lapsed_from(after, was) and after.lapse?.day == @today and after.lapse?.cause == :failures
+  } else {
+    identical(after, Skill { ..was, failures: after.failures })
+      and after.failures == was.failures + 1
+  }
+}
+
+// The successes that count after a success or a failure at a maneuver that isn't earned.
 pub spec fn Learner.successes_after(self, own: ManeuverId, attempt: Attempt) -> [Attempt] {
   successes = @skills[own].evidence.successes
-  prerequisites = @curriculum.maneuvers[own].prerequisites
   if attempt.outcome == :failure { return successes[..max(successes.size - 1, 0)] }
-  is_ready = every prerequisite in prerequisites { @skills[prerequisite].stage == :independent }
-  if attempt.help == :unaided and is_ready { successes + [attempt] } else { successes }
+  if @is_clean(own, attempt) { successes + [attempt] } else { successes }
 }
 
 // What a critical fault leaves of a skill that it reaches.
@@ -403,6 +628,8 @@ pub spec fn is_set_back(after: Skill, before: Skill, fault: Attempt, is_at_fault
   if not is_at_fault and before.evidence.successes.is_empty() { return identical(after, before) }
   after.evidence.successes.is_empty()
     and after.setback == fault
+    and after.lapse is none
+    and after.failures == 0
     and after.stage == if is_at_fault { :introduced } else { :practicing }
 }
 
@@ -423,8 +650,8 @@ pub spec fn Learner.is_told_by(
   now = @skills[own]
   had = was.evidence.successes
   has = now.evidence.successes
-  is_success = attempt.outcome == :success and was.stage != :independent
-  is_failure = attempt.outcome == :failure and was.stage != :independent
+  is_success = attempt.outcome == :success and not has_earned(was)
+  is_failure = attempt.outcome == :failure and not has_earned(was)
   match effect {
     :counted => is_success and has == had + [attempt] and now.stage == :practicing
     :earned => is_success and has == had + [attempt] and now.stage == :independent
@@ -434,7 +661,7 @@ pub spec fn Learner.is_told_by(
       is_failure and had.last() is some(lost) and had == has + [lost] and lost.at == at
     :nothing_to_cancel => is_failure and had.is_empty() and has.is_empty()
     :still_independent =>
-      attempt.outcome != :critical and was.stage == :independent and identical(now, was)
+      attempt.outcome != :critical and was.stage == :independent and now.stage == :independent
     :demoted(others) => attempt.outcome == :critical
       and others.all(name => before.curriculum.has(name))
       and every id, maneuver in before.curriculum.maneuvers {
@@ -442,11 +669,76 @@ pub spec fn Learner.is_told_by(
           == (id != own and has_lost_successes(@skills[id], before.skills[id]))
       }
     :still_on_hold => was.stage == :on_hold and now.stage == :on_hold
-    :lapsed => was.stage != :lapsed and now.stage == :lapsed
+    :lapsed => attempt.outcome == :failure and can_lapse(was) and now.stage == :lapsed
     :still_lapsed => was.stage == :lapsed and identical(now, was)
-    :refreshing | :refresher_canceled(_) => was.stage == :lapsed and now.stage == :lapsed
+    :refreshing =>
+      was.stage == :lapsed and was.lapse?.refresher is none and now.lapse?.refresher == attempt.at
+    :refresher_canceled(at) =>
+      was.lapse?.refresher == at and now.stage == :lapsed and now.lapse?.refresher is none
     :restored => was.stage == :lapsed and now.stage == :independent
     :repeated => false
+  }
+}
+
+// The successes that count toward a maneuver, going by nothing but what an attempt is said to do.
+pub spec fn left_after(
+  before: [Attempt],
+  maneuver: Str,
+  attempt: Attempt,
+  effect: Effect,
+) -> [Attempt] {
+  is_own = attempt.maneuver == maneuver
+  match effect {
+    :counted | :earned if is_own => before + [attempt]
+    :canceled(_) if is_own => before[..max(before.size - 1, 0)]
+    :demoted(others) if is_own or others.has(maneuver) => []
+    else => before
+  }
+}
+
+// Independence is won by an unaided success at that very maneuver, or at a lapsed one beneath it
+// that had it on hold.
+pub spec fn Learner.is_only_won_fairly(
+  self,
+  before: Learner,
+  attempt: Attempt,
+  id: ManeuverId,
+) -> Bool {
+  maneuvers = before.curriculum.maneuvers
+  was = before.skills[id].stage
+  if was == :independent or @skills[id].stage != :independent { return true }
+  (attempt.outcome, attempt.help) == (:success, :unaided) and any root, maneuver in maneuvers {
+    maneuver.name == attempt.maneuver
+      and if was == :on_hold {
+        rests_on(maneuvers, id, root) and before.skills[root].stage == :lapsed
+      } else {
+        root == id
+      }
+  }
+}
+
+// Independence is lost to a critical fault or a lapse, in that maneuver or beneath it.
+pub spec fn Learner.is_only_lost_fairly(
+  self,
+  before: Learner,
+  attempt: Attempt,
+  id: ManeuverId,
+) -> Bool {
+  maneuvers = before.curriculum.maneuvers
+  if before.skills[id].stage != :independent or @skills[id].stage == :independent { return true }
+  any root, maneuver in maneuvers {
+    rests_on(maneuvers, id, root)
+      and (@skills[root].stage == :lapsed
+        or (maneuver.name == attempt.maneuver and attempt.outcome == :critical))
+  }
+}
+
+// Nothing is earned or refreshed while a maneuver beneath it is lapsed.
+pub spec fn Learner.gains_nothing_above_a_lapse(self, before: Learner, id: ManeuverId) -> Bool {
+  every root, beneath in @skills {
+    if beneath.stage == :lapsed and root != id and rests_on(@curriculum.maneuvers, id, root) {
+      not has_gained(@skills[id], before.skills[id])
+    }
   }
 }
 
@@ -465,6 +757,149 @@ pub proof fn independence_goes_all_the_way_down(
   if maneuvers[id].prerequisites.first_where(next => rests_on(maneuvers, next, root))
       is some(next) {
     independence_goes_all_the_way_down(learner, next, root)
+  }
+}
+
+// A maneuver is only on hold while something beneath it is lapsed.
+pub proof fn a_hold_has_a_lapse_beneath(learner: Learner, id: ManeuverId) {
+  require id < learner.skills.size, learner.skills[id].stage == :on_hold
+  decreases id
+  claim any root, beneath in learner.skills {
+    beneath.stage == :lapsed and rests_on(learner.curriculum.maneuvers, id, root)
+  }
+
+  prerequisites = learner.curriculum.maneuvers[id].prerequisites
+  if prerequisites.first_where(next => learner.skills[next].stage == :on_hold) is some(next) {
+    a_hold_has_a_lapse_beneath(learner, next)
+  }
+}
+
+// With no further attempts, a maneuver is independent up to the day that `good_through` gives, and
+// never after it. If that gives none, it stays as independent as it is.
+pub proof fn good_through_is_exact(learner: Learner, id: ManeuverId, day: Day) {
+  require id < learner.skills.size, if learner.today is some(today) { today <= day }
+  claim (learner.as_of(day).skills[id].stage == :independent)
+    == if learner.good_through()[id] is some(last) {
+      day <= last
+    } else {
+      learner.skills[id].stage == :independent
+    }
+
+  time_only_takes_away(learner.as_of(day), learner, id, day)
+}
+
+proof fn time_only_takes_away(after: Learner, before: Learner, id: ManeuverId, day: Day) {
+  require id < before.skills.size, after.has_aged_from(before, day)
+  decreases id
+  claim (after.skills[id].stage == :independent)
+    == (before.skills[id].stage == :independent and before.lasts(id, day))
+
+  prove every next in before.curriculum.maneuvers[id].prerequisites {
+    (after.skills[next].stage == :independent)
+      == (before.skills[next].stage == :independent and before.lasts(next, day))
+  } by {
+    time_only_takes_away(after, before, next, day)
+  }
+}
+
+// Whether `before` became `morning` as the days passed, and that became `after` by the attempt.
+spec fn is_step(
+  after: Learner,
+  morning: Learner,
+  before: Learner,
+  own: ManeuverId,
+  attempt: Attempt,
+) -> Bool {
+  own < before.skills.size
+    and before.curriculum.maneuvers[own].name == attempt.maneuver
+    and morning.has_aged_from(before, day_of(attempt.at))
+    and after.follows(morning, own, attempt)
+}
+
+proof fn effect_accounts_for_successes(
+  after: Learner,
+  morning: Learner,
+  before: Learner,
+  own: ManeuverId,
+  attempt: Attempt,
+  effect: Effect,
+  id: ManeuverId,
+) {
+  require id < before.skills.size, is_step(after, morning, before, own, attempt)
+  require after.is_told_by(effect, morning, own, attempt)
+
+  spec had = before.skills[id].evidence.successes
+  spec name = before.curriculum.maneuvers[id].name
+  claim after.skills[id].evidence.successes == left_after(had, name, attempt, effect)
+
+  prove morning.skills[id].evidence.successes == had
+  prove (name == attempt.maneuver) == (id == own)
+}
+
+proof fn wins_are_fair(
+  after: Learner,
+  morning: Learner,
+  before: Learner,
+  own: ManeuverId,
+  attempt: Attempt,
+  id: ManeuverId,
+) {
+  require id < before.skills.size, is_step(after, morning, before, own, attempt)
+  claim after.is_only_won_fairly(before, attempt, id)
+
+  if before.skills[id].stage == :on_hold and after.skills[id].stage == :independent {
+    a_hold_has_a_lapse_beneath(before, id)
+    prove every root, beneath in before.skills {
+      if beneath.stage == :lapsed and rests_on(before.curriculum.maneuvers, id, root) {
+        root == own and (attempt.outcome, attempt.help) == (:success, :unaided)
+      }
+    } by {
+      independence_goes_all_the_way_down(after, id, root)
+      prove morning.skills[root].stage == :lapsed
+    }
+  } else if not can_lapse(before.skills[id]) {
+    prove morning.skills[id].stage == before.skills[id].stage
+  }
+}
+
+proof fn losses_are_fair(
+  after: Learner,
+  morning: Learner,
+  before: Learner,
+  own: ManeuverId,
+  attempt: Attempt,
+  id: ManeuverId,
+) {
+  require id < before.skills.size, is_step(after, morning, before, own, attempt)
+  claim after.is_only_lost_fairly(before, attempt, id)
+
+  if after.skills[id].stage == :on_hold { a_hold_has_a_lapse_beneath(after, id) }
+  if before.skills[id].stage == :independent { prove has_earned(morning.skills[id]) }
+}
+
+proof fn a_lapse_stops_gains(
+  after: Learner,
+  morning: Learner,
+  before: Learner,
+  own: ManeuverId,
+  attempt: Attempt,
+  id: ManeuverId,
+) {
+  require id < before.skills.size, is_step(after, morning, before, own, attempt)
+  claim after.gains_nothing_above_a_lapse(before, id)
+
+  maneuvers = after.curriculum.maneuvers
+  if has_gained(after.skills[id], before.skills[id]) {
+    prove has_gained(after.skills[id], morning.skills[id])
+    prove id == own and morning.is_clean(own, attempt)
+    prove every root in 0..after.skills.size {
+      if root != id and rests_on(maneuvers, id, root) { after.skills[root].stage != :lapsed }
+    } by {
+      if maneuvers[id].prerequisites.first_where(next => rests_on(maneuvers, next, root))
+          is some(next) {
+        independence_goes_all_the_way_down(morning, next, root)
+      }
+    }
   }
 }
 

@@ -4,7 +4,7 @@ import time
 import ./attempt { Attempt, Help, Outcome }
 import ./curriculum { Curriculum, Problem, rests_on }
 import ./day { day_of }
-import ./learner { Learner, Refusal, is_same_observation }
+import ./learner { Learner, Refusal, is_same_observation, left_after }
 import ./lines { BadLine, Line }
 import ./skill { Effect, Skill }
 
@@ -36,6 +36,13 @@ type Entry = introduction(maneuver: Text) | attempt(Attempt)
 pub fn replay(take school: Curriculum, log: Str, on: time.Date? = none) -> Replay fails BadLine {
   spec written = lines.read(log)
   claim if succeeds { identical(result.learner.curriculum, old school) }
+
+  // The standings are for the day that was asked for, and no attempt is later.
+  claim if succeeds { result.on == on }
+  claim if succeeds and on is some(date) {
+    result.learner.today == date.day_number()
+      and every step in result.steps { day_of(step.attempt.at) <= date.day_number() }
+  }
 
   // Each line is an introduction that was noted, or else has its own step.
   claim if succeeds {
@@ -96,11 +103,7 @@ pub fn replay(take school: Curriculum, log: Str, on: time.Date? = none) -> Repla
     }
   }
 
-  if on is some(date) {
-    replayed.learner = replayed.learner.as_of(date.day_number()) catch _ {
-      panic("a later attempt was refused at its line")
-    }
-  }
+  if on is some(date) { replayed.end_on(date) }
 
   prove every line in written {
     if line.words.get(3) == "critical" { has_heeded(replayed.learner, line) }
@@ -137,6 +140,12 @@ fn Replay.record(edit self, line: Int, attempt: Attempt) {
   // Said here because the search for it is slow otherwise.
   prove @learner.history.values() == if effect == :repeated { had } else { had + [attempt] }
   @steps.push(Step { line, attempt, effect })
+}
+
+fn Replay.end_on(edit self, date: time.Date) {
+  @learner = @learner.as_of(date.day_number()) catch _ {
+    panic("a later attempt was refused at its line")
+  }
 }
 
 // Names the line that a refused attempt clashes with, since the mistake may be in either.
@@ -273,14 +282,7 @@ pub spec fn has_counted(learner: Learner, line: Line) -> Bool {
 // The successes that count toward a maneuver, going by nothing but what the steps say they did.
 pub spec fn left_by(steps: [Step], maneuver: Str) -> [Attempt] {
   step = steps.last() else return []
-  before = left_by(steps[..steps.size - 1], maneuver)
-  is_own = step.attempt.maneuver == maneuver
-  match step.effect {
-    :counted | :earned if is_own => before + [step.attempt]
-    :canceled(_) if is_own => before[..max(before.size - 1, 0)]
-    :demoted(others) if is_own or others.has(maneuver) => []
-    else => before
-  }
+  left_after(left_by(steps[..steps.size - 1], maneuver), maneuver, step.attempt, step.effect)
 }
 
 proof fn fault_is_heeded(replayed: Replay, written: [Line], fault: Line) {

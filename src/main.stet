@@ -47,6 +47,9 @@ fn main() -> u8 {
     last curriculum_file.read returned read and identical(school, read)
   }
 
+  // A school that has limits on days is never reported on without a day.
+  claim before lesson_log.replay(school, _, on) { on is not none or not school.has_day_limits() }
+
   claim before report.standings(shown) {
     last lesson_log.replay returned replay and identical(shown, replay)
   }
