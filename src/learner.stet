@@ -874,7 +874,6 @@ proof fn losses_are_fair(
   claim after.is_only_lost_fairly(before, attempt, id)
 
   if after.skills[id].stage == :on_hold { a_hold_has_a_lapse_beneath(after, id) }
-  if before.skills[id].stage == :independent { prove has_earned(morning.skills[id]) }
 }
 
 proof fn a_lapse_stops_gains(

@@ -95,14 +95,9 @@ fn last_kept_up(curriculum: Curriculum, practiced: [Day?]) -> List<Day?> {
   // Prerequisites come first, so one pass from the end reaches the indirect ones too.
   var days = copy practiced
   for id, maneuver in reverse curriculum.maneuvers {
-    invariant are_from_above(maneuvers, practiced, days)
-    invariant every at in 0..days.size { is_no_earlier(days[at], practiced[at]) }
-    invariant are_passed_down(maneuvers, days, id)
-
     day = days[id] else continue
     for at, other in maneuver.prerequisites {
       invariant days[id] == day
-      invariant are_from_above(maneuvers, practiced, days)
       invariant every any_id in 0..days.size { is_no_earlier(days[any_id], practiced[any_id]) }
       invariant are_passed_down(maneuvers, days, id + 1)
       invariant every done in maneuver.prerequisites[..at] { is_no_earlier(days[done], day) }
