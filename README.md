@@ -18,23 +18,59 @@ junction: practicing
 ...
 ```
 
-With `--history`, it first lists what each attempt did. It exits with 1 for a mistake in either
-file, which it names by line, 2 for a wrong command line or a file that can't be read, and 3 if the
-report can't be written.
+With `--history`, it first lists what each attempt did. With `--on 2027-04-05`, it gives the standings
+at the end of that day, and refuses the first attempt that's later. The clock is never read, so `--on`
+is required if any maneuver has `lapse-days`.
+
+It exits with 1 for a mistake in either file, which it names by line, 2 for a wrong command line or a
+file that can't be read, and 3 if the report can't be written.
 
 ## The rules
 - A maneuver is **introduced** when the log says so, and **practicing** after a success or a failure.
-- A **success counts** if it's unaided, and all the maneuver's prerequisites are already independent.
-- A maneuver is **independent** once enough successes count, and each of its conditions was present
-  in at least one of them.
+- A success is **clean** if it's unaided, and all the maneuver's prerequisites are already
+  independent. Only a clean success counts.
+- A maneuver is **earned**, and becomes **independent**, once enough successes count, and each of its
+  conditions was present in at least one of them.
 - An **ordinary failure** cancels the latest success that counts, along with the conditions that only
-  it covered. It costs nothing once the maneuver is independent.
+  it covered. Once the maneuver is earned, it can only lead to a lapse, or delay a refresher.
 - A **critical fault** sends its maneuver back to introduced. Those that build on it, directly or
-  through others, drop to practicing if they were independent. All of them lose every success, and
-  each has to be earned again, prerequisites first. Nothing else changes.
+  through others, drop to practicing if they were earned. All of them lose every success and any
+  lapse, and each has to be earned again, prerequisites first. Nothing else changes.
 - Failures and critical faults cost the same with help as without.
 - An observation is **one maneuver at one time**. If it's entered again, it's ignored, and if the two
   entries disagree, the second is refused.
+
+### Lapses
+An earned maneuver is **lapsed** by whichever of its limits it meets first, if it has any:
+- **`lapse-days N`.** It's kept up by any clean success at it, or at a maneuver that builds on it,
+  directly or through others. If the last was on day D, it lapses at the start of day D + N + 1.
+- **`lapse-failures N`.** It lapses at its Nth ordinary failure since its own last clean success.
+
+Earned maneuvers above it are **on hold**, unless they've lapsed too. Neither stage is independent. One
+that's on hold returns once all beneath it are independent, but its own limits keep running meanwhile.
+Unearned maneuvers above it keep their successes, and wait.
+
+Two clean successes at a lapsed maneuver, in any conditions, **restore** it. An ordinary failure
+between them cancels the first.
+
+The report tallies a maneuver that's lapsed or on hold as it does an independent one, so a refresher
+success is in none of the tallies. "Good through" is the last day on which a maneuver will be
+independent if there are no further attempts.
+
+```text
+mirrors: lapsed
+  Earned on 2027-01-04 09:10, with 2 successes
+  Lapsed on 2027-02-04, through lack of practice
+  Refresher successes: 1 (needs 2)
+
+junction: on hold
+  Earned on 2027-01-04 09:30, with 2 successes
+  Waiting for: mirrors
+
+parking: independent
+  Earned on 2027-01-04 09:50, with 2 successes
+  Good through 2027-02-18
+```
 
 ## The files
 In both, words are separated by spaces or commas. A `#` starts a comment if it begins the line, or
@@ -42,7 +78,8 @@ comes straight after a space, a tab or a comma. A comment may hold any `#`, but 
 inside a word, as in `zone#1` or `unaided# smooth`, is refused.
 
 A **curriculum** lists the conditions that the school tells apart, and then its maneuvers in any
-order. Each needs `successes`, which is at least 2. `builds-on` and `seen-in` are optional. A
+order. Each needs `successes`, which is at least 2. `builds-on` and `seen-in` are optional. So are
+`lapse-days` and `lapse-failures`, which each take one line and a whole number from 1 to 9999. A
 `conditions` line below the first maneuver is refused, since it's `seen-in` that requires a condition.
 No condition may be called `introduced`, `success`, `failure`, `critical`, `unaided`, `prompted` or
 `assisted`, in a file or in `Curriculum.new`.
@@ -57,6 +94,8 @@ maneuver junction
   successes 3
   builds-on mirrors
   seen-in traffic dark
+  lapse-days 90
+  lapse-failures 3
 ```
 
 A **lesson log** is one learner's, with attempts in the order that they happened. A line has a date,
@@ -88,11 +127,12 @@ save it in src/:
 ```stet
 import ./attempt { Attempt }
 import ./curriculum { Curriculum }
+import ./day { day_of }
 import ./learner { Learner }
 
 fn main() {
   var school = Curriculum.new(["dark", "traffic"])
-  school.add("mirrors", successes: 2)
+  school.add("mirrors", successes: 2, lapse_days: 30, lapse_failures: 3)
   school.add("junction", successes: 3, builds_on: ["mirrors"], seen_in: ["traffic"])
 
   var sam = Learner.new(school)
@@ -103,12 +143,20 @@ fn main() {
   }
 
   Console.print(sam.independent_maneuvers().join(", "))  // mirrors
+  Console.print("{sam.as_of(day_of(start) + 60).skill("mirrors").stage}")  // lapsed
 }
 ```
 
-`Learner.skill` gives a maneuver's stage and evidence, and `Learner.waiting_for` and
-`Skill.missing_conditions` say what it still needs. For text, there are `curriculum_file.read`,
-`lesson_log.replay`, `report.standings` and `report.history`.
+A `Learner` never reads the clock, so its standings are for the day of its last attempt. **If the
+school has `lapse_days`, ask `Learner.as_of` for the day that you mean.** It returns a copy, and
+refuses a day that's already past for that learner. `lesson_log.replay` takes a date in the same way.
+A day is a number, which comes from `day_of` (in UTC) or a date's `day_number`, and `day_text` writes
+one.
+
+`Learner.good_through` gives each maneuver's last good day. `Learner.skill` gives a maneuver's stage,
+evidence and lapse, and `Learner.waiting_for` and `Skill.missing_conditions` say what it still needs.
+For text, there are `curriculum_file.read`, `lesson_log.replay`, `report.standings` and
+`report.history`.
 
 ## What's proved
 One maneuver is *beneath* another if the other builds on it, directly or through others.
@@ -116,21 +164,31 @@ One maneuver is *beneath* another if the other builds on it, directly or through
 No `Curriculum` has a condition with one of the seven barred names, and `Curriculum.new` refuses
 nothing else.
 
-These hold of a `Learner`, for any curriculum and any sequence of attempts:
-- A maneuver is independent exactly when the successes that count are enough, and cover its
-  conditions.
-- Each one that counts is a recorded, unaided success at that maneuver, and no two have the same time.
+These hold of a `Learner`, for any curriculum and any sequence of attempts and days:
+- A maneuver is earned exactly when the successes that count are enough, and cover its conditions.
+  It's independent exactly when it's earned, it isn't lapsed, and its prerequisites are independent.
+- Each success that counts is a recorded, unaided success at that maneuver, and no two have the same
+  time.
 - Each one that counts is later than every recorded critical fault in that maneuver or beneath it.
-- A maneuver is only independent, or has successes that count, while all beneath it are independent.
+- A maneuver is only independent while all beneath it are, and only on hold while one of them is
+  lapsed. It only has successes that count while its prerequisites are earned.
+- Nothing is earned or refreshed, or gains a success toward either, while a maneuver beneath it is
+  lapsed.
+- A maneuver lapses, is refreshed and is restored just as described above, and a lapse has the right
+  day and cause. The days that pass do nothing but lapse maneuvers and put others on hold.
+- With no further attempts, a maneuver is independent through the day that `good_through` gives, and
+  never after it. If an independent one has no such day, time alone never takes it away.
 - A critical fault demotes as described above, and leaves every other maneuver as it was.
-- A success or an ordinary failure changes only its own maneuver, and never one that's independent.
-- Until a maneuver is independent, an unaided success counts whenever its prerequisites are, and a
-  failure cancels just the latest success. Any success or failure leaves it at least practicing.
-- Independence is only won by an unaided success at that maneuver, and only lost to a critical fault
-  in it or beneath it.
+- A success or an ordinary failure changes only its own maneuver, apart from keeping up those beneath
+  it, and starting or ending holds. It never changes the successes that earned a maneuver.
+- Until a maneuver is earned, every clean success counts and no other does, and a failure cancels
+  just the latest success. Any success or failure leaves it at least practicing.
+- Independence is only won by an unaided success at that maneuver, or at a lapsed one that had it on
+  hold. It's only lost to a critical fault or a lapse, in it or beneath it.
 - Until a maneuver is earned back, its setback is blamed on the last critical fault that was in it or
   cost it successes.
-- A new attempt is accepted if its maneuver and conditions are known and it isn't out of order.
+- A new attempt is accepted if its maneuver and conditions are known, it isn't out of order, and it
+  isn't before a day that `as_of` has moved that learner to.
 - A second entry for the same maneuver and time is ignored if it says the same, and refused if not.
 - An ignored or refused entry changes nothing, and no recorded attempt is ever forgotten.
 - The effect that `record` returns is what happened, down to which success was canceled and which
@@ -138,7 +196,7 @@ These hold of a `Learner`, for any curriculum and any sequence of attempts:
 
 These hold of any **curriculum file** that's accepted:
 - The curriculum has just the file's conditions and maneuvers. Each maneuver has just the successes,
-  prerequisites and conditions that are written under it, and every line has a known keyword.
+  prerequisites, conditions and limits that are written under it, and every line has a known keyword.
 - All that's listed under a maneuver is required of it.
 
 These hold of any **lesson log** that's accepted:
@@ -148,9 +206,11 @@ These hold of any **lesson log** that's accepted:
 - Each success that counts is on a line that says `success unaided`.
 - A line with `prompted`, `assisted`, `failure` or `critical` anywhere after its maneuver never counts
   as a success, and nor does any other entry for that maneuver and time.
+- If a day is given, the standings are for that day, and no attempt is later.
 - The replay keeps each attempt's effect, and those effects add up to just the successes that count.
 
-The command prints no report if its curriculum or its log is refused.
+The command prints no report if its curriculum or its log is refused, or if the curriculum has
+`lapse-days` and there's no `--on`.
 
 ### Where the proofs stop
 The proofs about the files start from lines that are already split into words. They take Stet's own
@@ -164,16 +224,17 @@ The rest is only tested:
 - **That a `#` inside a word is refused.**
 - **That a sound file is accepted, and that a refusal names the right line,** or both lines of a
   clash.
-- **That the command passes on the whole of both files,** and exits with the right code.
-- **All that the command prints,** including the "Can do without help" line, each maneuver's stage and
-  the `--history` list. The proofs are about the library's answers, and not the text made from them.
+- **That the command passes on the whole of both files and the day,** and exits with the right code.
+- **All that the command prints,** including the "Can do without help" line, each maneuver's stage,
+  the dates of "Lapsed on" and "Good through", and the `--history` list. The proofs are about the
+  library's answers, and not the text made from them.
 - **The finer points of a replay:** which attempt it says earned independence, why it says that a
   success doesn't count, and that it introduces no maneuver that the log doesn't mention.
 
-For those, the tests write random schools and lessons as files, run the command on them, and compare
-all that it prints with a slow model. They also put one bad line at a random place in either file,
-compare the library with the model after every entry, and run the command on 100,000 maneuvers and on
-a log of 400,000 lines.
+For those, the tests write random schools, with and without limits, and lessons as files. They run the
+command on them, and compare all that it prints with a slow model. They also put one bad line at a
+random place in either file, compare the library with the model after every entry, and run the command
+on 100,000 maneuvers and on a log of 400,000 lines.
 
 Nothing can check that a log is true. An observation that's entered again with another time is taken
 as a new one.
