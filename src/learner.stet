@@ -157,6 +157,13 @@ pub fn Learner.independent_maneuvers(self) -> List<Text> {
 
   var names = List<Text>()
   for id, skill in @skills {
+    // Said here because the search for it is slow otherwise.
+    invariant every name in names {
+      any done in 0..id {
+        @curriculum.maneuvers[done].name == name and @skills[done].stage == :independent
+      }
+    }
+
     if skill.stage == :independent { names.push(@curriculum.maneuvers[id].name) }
   }
 
