@@ -1,7 +1,11 @@
 # Notes
 
 ## Open questions about the spec
-None.
+**May the note on an unaided success say `prompted`, `assisted`, `failure` or `critical`?** The ticket
+for notes says that an attempt counts as it would without its note, but rule 10 says that such a line
+never counts. The ticket doesn't name that rule, so it stands, and the line is refused. That stops
+`success unaided note prompted at the lights`, but also `success unaided note never prompted`. To allow
+both, rule 10 would have to say "outside a comment or a note".
 
 ## Rules that must always hold
 1. Nobody is called independent at a maneuver without the school's number of successes at it, which
@@ -25,6 +29,8 @@ None.
     above it is earned or refreshed.
 13. "Good through" is exact: with no further attempts, the maneuver is independent on that day, and
     not on the next.
+14. No word in a note is ever taken as a condition.
+15. A note is only shown with the maneuver and time that it was written for.
 
 ## Other rules
 - A success ahead of a prerequisite doesn't count, and isn't saved for later.
@@ -60,3 +66,8 @@ None.
 - A limit is read as `successes` is, so `+30` and `030` are 30.
 - A mistake in the curriculum is reported ahead of a missing `--on`, and one in the log isn't.
 - "Good through" may be after the year 9999, and then has a year of five digits.
+- Only the four exact words are barred from the note on an unaided success, so `Prompted` and
+  `prompted.` aren't. The line is refused wherever it is, even as a repeat or ahead of a prerequisite.
+- A tab inside a note is printed as it is. Any other control character or direction mark is printed
+  as U+FFFD, so that a note can't control the terminal.
+- In `--history`, a note comes two spaces after its row's last word, and isn't lined up in a column.
