@@ -34,7 +34,7 @@ pub type Curriculum {
     every condition in maneuver.conditions { @conditions.has(condition) }
   }
 
-  // Help or a mistake can't pass for a condition of a success.
+  // Help, a mistake or the start of a note can't pass for a condition of a success.
   claim every condition in @conditions { not is_reserved(condition) }
 
   claim every name, id in @ids { id < @maneuvers.size and @maneuvers[id].name == name }
@@ -77,7 +77,7 @@ pub fn Curriculum.new(conditions: [Str]) -> Curriculum {
 // Refuses the words that a log says what happened with.
 pub fn check_condition_names(names: [Str]) {
   for name in names {
-    if name == "introduced"
+    if name is "introduced" | "note"
         or Outcome.from_name(name) is not none
         or Help.from_name(name) is not none {
       fail Problem.reserved_condition(name)
@@ -169,6 +169,7 @@ pub fn Curriculum.check_conditions(self, conditions: [Text]) {
 
 pub spec fn is_reserved(word: Str) -> Bool {
   word is "introduced" | "success" | "failure" | "critical" | "unaided" | "prompted" | "assisted"
+    or word == "note"
 }
 
 pub spec fn Curriculum.has(self, name: Str) -> Bool {

@@ -26,7 +26,8 @@ test "a maneuver that's refused isn't added" {
 }
 
 test "no condition may have one of the log's words, though a maneuver may" {
-  word = each("introduced", "success", "failure", "critical", "unaided", "prompted", "assisted")
+  word =
+    each("introduced", "success", "failure", "critical", "unaided", "prompted", "assisted", "note")
   expect Curriculum.new(["dark", word]) fails :reserved_condition(word)
 
   var school = Curriculum.new([word.upper_ascii(), "{word}s", "un{word}"])

@@ -718,3 +718,8 @@ test "a maneuver can be good through a day that no log can name" with scenarios 
   school_text = "{junction_school}  lapse-days 9999\n"
   expect_answer(school_text, log_text, CommandResult { stdout }, "--on 9999-12-31")
 }
+
+test "a condition can't be called note" with scenarios {
+  school_text = "conditions dark note\nmaneuver mirrors\n  successes 2\n"
+  expect_answer(school_text, "", refusal("school", 1, reserved("note")))
+}
