@@ -1,12 +1,18 @@
 // What the curriculum file and the lesson log share: lines of words, with comments after a #.
 
-pub data Line { number: Int, words: List<Text> }
+pub data Line {
+  number: Int,
+  words: List<Text>,
+  text: Text,  // As it's written, with any comment.
+}
 
 pub data BadLine { number: Int, message: LogLine }
 
 // Besides LF, all that Unicode counts as a line break, which text pasted from a notes app can have.
 // If one didn't end a line, a comment would swallow the entries that are shown after it.
 const other_endings: List<Text> = ["\r\n", "\r", "\u{b}", "\u{c}", "\u{85}", "\u{2028}", "\u{2029}"]
+
+const separators = ascii_set(" \t,")
 
 // Returns the lines that have words. Commas separate words just as spaces do. A comment begins at a
 // word that begins with #. Any other # stays in its word, for `check_words` to refuse.
@@ -24,7 +30,7 @@ pub fn read(text: Str) -> List<Line> {
       words.push(word)
     }
 
-    if not words.is_empty() { lines.push(Line { number: index + 1, words }) }
+    if not words.is_empty() { lines.push(Line { number: index + 1, words, text: line }) }
   }
 
   lines
@@ -36,6 +42,20 @@ pub fn Line.check_words(self) {
   if @words.any(word => word.has('#')) {
     fail @bad("a comment needs a space before its #, and a name can't have one")
   }
+}
+
+// The words from the one at `first` to the last, with whatever was written between them.
+pub fn Line.text_from(self, first: Size) -> Text {
+  require first < @words.size
+
+  var start = 0, end = 0
+  for index, word in @words {
+    at = @text.bytes.skip(end, separators)
+    if index == first { start = at }
+    end = at + word.size
+  }
+
+  @text[start..end]
 }
 
 pub fn Line.bad(self, take message: LogLine) -> BadLine { BadLine { number: @number, message } }
