@@ -8,8 +8,9 @@ import ./learner { Learner, Refusal, is_same_observation, left_after }
 import ./lines { BadLine, Line }
 import ./skill { Effect, Skill }
 
-// An attempt in the log, and what it did.
-pub data Step { line: Int, attempt: Attempt, effect: Effect }
+// An attempt in the log, and what it did. Its note is kept here, where the learner can't see it, so
+// that it plays no part in what counts or in whether two entries agree.
+pub data Step { line: Int, attempt: Attempt, note: Text?, effect: Effect }
 
 pub type Replay {
   pub readonly learner: Learner,
@@ -28,7 +29,7 @@ pub type Replay {
     skill.evidence.successes == left_by(@steps, @learner.curriculum.maneuvers[id].name)
   }
 
-type Entry = introduction(maneuver: Text) | attempt(Attempt)
+type Entry = introduction(maneuver: Text) | attempt(Attempt, note: Text?)
 
 // A bad line fails the whole replay, because the one that's skipped might be a critical fault.
 // Nor are the lines sorted, since a fault with a mistyped date would move to where it costs
@@ -92,9 +93,9 @@ pub fn replay(take school: Curriculum, log: Str, on: time.Date? = none) -> Repla
       :introduction(maneuver) => replayed.learner.introduce(maneuver) catch e {
         fail line.bad("{e}")
       }
-      :attempt(attempt) if on is some(date) and day_of(attempt.at) > date.day_number() =>
+      :attempt(attempt, _) if on is some(date) and day_of(attempt.at) > date.day_number() =>
         fail line.bad("this attempt is later than {date}, the day that was asked for")
-      :attempt(attempt) => replayed.record(line.number, attempt) catch e {
+      :attempt(attempt, note) => replayed.record(line.number, attempt, note) catch e {
         fail line.bad(match e {
           Refusal(refusal) => replayed.describe_clash(attempt, refusal)
           Problem(problem) => problem.text()
@@ -133,13 +134,13 @@ pub fn replay(take school: Curriculum, log: Str, on: time.Date? = none) -> Repla
   replayed
 }
 
-fn Replay.record(edit self, line: Int, attempt: Attempt) {
+fn Replay.record(edit self, line: Int, attempt: Attempt, take note: Text?) {
   spec had = @learner.history.values()
   effect = @learner.record(attempt)
 
   // Said here because the search for it is slow otherwise.
   prove @learner.history.values() == if effect == :repeated { had } else { had + [attempt] }
-  @steps.push(Step { line, attempt, effect })
+  @steps.push(Step { line, attempt, note, effect })
 }
 
 fn Replay.end_on(edit self, date: time.Date) {
@@ -177,13 +178,13 @@ pub fn when(moment: Moment) -> Text {
 fn read_entry(line: Line) -> Entry {
   claim if is_introduction(line) and time_on(line) is not none { succeeds }
   claim every attempt: Attempt {
-    if says(line, attempt) { succeeds }
+    if says(line, attempt) { fails == is_belied_by_note(line) }
   }
 
   claim if succeeds {
     match result {
       :introduction(maneuver) => is_introduction(line) and line.words[2] == maneuver
-      :attempt(attempt) => says(line, attempt) and not is_introduction(line)
+      :attempt(attempt, _) => says(line, attempt) and not is_introduction(line)
     }
   }
 
@@ -207,7 +208,28 @@ fn read_entry(line: Line) -> Entry {
   help = Help.from_name(help_word)
     else fail line.bad("expected unaided, prompted or assisted, not {help_word}")
 
-  :attempt(Attempt { at: date.at(time_of_day), maneuver, outcome, help, conditions: details[1..] })
+  (conditions, note) = read_conditions_and_note(line)
+  :attempt(Attempt { at: date.at(time_of_day), maneuver, outcome, help, conditions }, note)
+}
+
+// Both come after an attempt's first five words, of which the maneuver may be called note too.
+fn read_conditions_and_note(line: Line) -> (List<Text>, Text?) {
+  rest = line.words[5..]
+  count = rest.find("note") else return (rest, none)
+  if count == rest.size - 1 { fail line.bad("expected some text after note") }
+
+  // A line that tells of help or a mistake must never count, and to pass over it would hide that.
+  if line.words[3] == "success" and line.words[4] == "unaided" {
+    for word in rest[count + 1..] {
+      if word is "prompted" | "assisted" | "failure" | "critical" {
+        fail line.bad(
+          "the note on an unaided success can't say {word}, so correct the entry or reword the note"
+        )
+      }
+    }
+  }
+
+  (rest[..count], line.text_from(5 + count + 1))
 }
 
 // The rest of this file defines the claims' terms.
@@ -222,14 +244,17 @@ pub spec fn time_on(line: Line) -> Moment? {
   date.at(try time.TimeOfDay.parse(try line.words.get(1)))
 }
 
-// Whether the line's words are this attempt, with none left over.
+// Whether the line's words are this attempt, with none left over but a note that isn't empty.
 pub spec fn says(line: Line, attempt: Attempt) -> Bool {
-  line.words.size >= 5
+  end = 5 + attempt.conditions.size
+  line.words.size >= end
     and time_on(line) == attempt.at
     and line.words[2] == attempt.maneuver
     and line.words[3] == attempt.outcome.name
     and line.words[4] == attempt.help.name
-    and line.words[5..] == attempt.conditions
+    and line.words[5..end] == attempt.conditions
+    and not attempt.conditions.has("note")
+    and (line.words.size == end or (line.words[end] == "note" and line.words.size > end + 1))
 }
 
 pub spec fn are_steps_for(steps: [Step], written: [Line]) -> Bool {
@@ -268,6 +293,16 @@ pub spec fn tells_of_help_or_mistake(line: Line) -> Bool {
   any at in 3..line.words.size {
     line.words[at] is "prompted" | "assisted" | "failure" | "critical"
   }
+}
+
+// Whether the line gives an unaided success, and then a note that tells of help or a mistake.
+pub spec fn is_belied_by_note(line: Line) -> Bool {
+  line.words.get(3) == "success"
+    and line.words.get(4) == "unaided"
+    and any at in 6..line.words.size {
+      line.words[5..at].has("note")
+        and line.words[at] is "prompted" | "assisted" | "failure" | "critical"
+    }
 }
 
 // Whether a success counts that has the line's time and maneuver.

@@ -99,3 +99,51 @@ test "a comment can't hide a critical fault that's shown on the next line" {
   expect replayed.steps.map(step => step.line) == [1, 2, 3]
   expect replayed.learner.skill("clutch").stage == :introduced
 }
+
+test "a note is the rest of its line, and has no conditions in it" {
+  replayed = replay(school(), """
+    2027-01-04 09:00 clutch success unaided note no rain today
+    2027-01-04 09:10 clutch failure unaided rain, note,\t slow,  but note the\tdark, # bay 4
+    2027-01-04 09:20 clutch success unaided dark # note that this is a comment
+    2027-01-04 09:30 clutch success unaided note note
+    """)
+  expect replayed.steps.map(step => step.note)
+    == ["no rain today", "slow,  but note the\tdark", none, "note"]
+  expect replayed.steps.map(step => step.attempt.conditions.join(" ")) == ["", "rain", "dark", ""]
+}
+
+test "a note needs some text, and an attempt with its help" {
+  expect complaint(
+    "2027-01-04 09:00 clutch success unaided dark note{each("", " ,\t", " #1 later")}"
+  ) == "1: expected some text after note"
+  expect complaint("2027-01-04 09:00 clutch success note good")
+    == "1: expected unaided, prompted or assisted, not note"
+  expect complaint("2027-01-04 09:00 clutch introduced note shown again")
+    == "1: expected nothing after introduced"
+}
+
+test "a # inside a word of a note is refused" {
+  expect complaint("2027-01-04 09:00 clutch success unaided {each("note bay#4", "note# good")}")
+    == "1: a comment needs a space before its #, and a name can't have one"
+}
+
+test "notes play no part in whether two entries agree" {
+  first = "2027-01-04 09:00 clutch success unaided dark note smooth\n"
+  again = "2027-01-04 09:00 clutch success unaided"
+  replayed = replay(school(), "{first}{again} dark {each("", "note smooth", "note rain")}")
+  expect replayed.steps.map(step => step.effect) == [:counted, :repeated]
+  expect complaint("{first}{again} note dark")
+    == "2: line 1 says something else about this maneuver at this time"
+}
+
+test "only an unaided success is refused for a note that tells of help or a mistake" {
+  word = each("prompted", "assisted", "failure", "critical")
+  start = "2027-01-04 09:00 clutch"
+  expect complaint(
+    "{start} success unaided dark note {each("", "smooth,")}{word}{each("", " once")}"
+  ) == "1: the note on an unaided success can't say {word}, so correct the entry or reword the note"
+  expect complaint("{start} success unaided note un{word} # {word}") == "accepted"
+  for event in ["success prompted", "success assisted", "failure unaided", "critical unaided"] {
+    expect complaint("{start} {event} note {word}") == "accepted"
+  }
+}

@@ -723,3 +723,17 @@ test "a condition can't be called note" with scenarios {
   school_text = "conditions dark note\nmaneuver mirrors\n  successes 2\n"
   expect_answer(school_text, "", refusal("school", 1, reserved("note")))
 }
+
+const mirrors_school = "conditions dark traffic rain\nmaneuver mirrors\n  successes 2\n"
+
+test "an empty note, or one on an introduction, is refused at its line" with scenarios {
+  (entry, message) = each(
+    ("success unaided note , # fill in later", "expected some text after note"),
+    ("introduced note shown again", "expected nothing after introduced"),
+  )
+  log_text = """
+    2027-01-04 09:00 mirrors success unaided note good
+    2027-01-04 09:10 mirrors {entry}
+    """
+  expect_answer(mirrors_school, log_text, refusal("lessons", 2, message))
+}
