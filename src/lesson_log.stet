@@ -12,6 +12,9 @@ import ./skill { Effect, Skill }
 // that it plays no part in what counts or in whether two entries agree.
 pub data Step { line: Int, attempt: Attempt, note: Text?, effect: Effect }
 
+// What an instructor wrote about the attempt at that time.
+pub data Note { at: Moment, text: Text }
+
 pub type Replay {
   pub readonly learner: Learner,
   pub readonly steps: List<Step> = [],
@@ -132,6 +135,18 @@ pub fn replay(take school: Curriculum, log: Str, on: time.Date? = none) -> Repla
   }
 
   replayed
+}
+
+// The note of the latest recorded attempt at each maneuver that has one, by the maneuver's name.
+pub fn Replay.latest_notes(self) -> Map<Text, Note> {
+  var notes = Map<Text, Note>()
+  for step in @steps {
+    if step.note is some(text) and step.effect != :repeated {
+      notes[step.attempt.maneuver] = Note { at: step.attempt.at, text }
+    }
+  }
+
+  notes
 }
 
 fn Replay.record(edit self, line: Int, attempt: Attempt, take note: Text?) {

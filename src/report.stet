@@ -13,6 +13,7 @@ pub fn standings(replay: Replay) -> Text {
   steps_by_maneuver = replay.steps.group_by(step => step.attempt.maneuver)
   independent = learner.independent_maneuvers()
   good_through = learner.good_through()
+  notes = replay.latest_notes()
   summary = if independent.is_empty() { "nothing yet" } else { independent.join(", ") }
 
   var lines = List<Text>()
@@ -30,9 +31,12 @@ pub fn standings(replay: Replay) -> Text {
     }
 
     for reason in reasons + left_out(skill, steps) { lines.push("  {reason}") }
+    if notes.get(maneuver.name) is some(note) {
+      lines.push("  Latest note ({when(note.at)}): {note.text}")
+    }
   }
 
-  printable(lines)
+  lines.map(line => printable(line) + "\n").join("")
 }
 
 table stage_name(stage: Stage) -> Str {
@@ -162,7 +166,8 @@ fn effect_text(effect: Effect) -> Text {
   }
 }
 
-// The names come from a file, and mustn't be able to control the terminal.
-fn printable(lines: [Text]) -> Text {
-  lines.map(line => printf.replace_control_chars(line) + "\n").join("")
+// Names and notes come from a file, and mustn't be able to control the terminal. A tab can't, and a
+// note may have one.
+fn printable(text: Str) -> Text {
+  text.split('\t').map(part => printf.replace_control_chars(part)).join("\t")
 }

@@ -164,3 +164,9 @@ test "the history says which attempts lapse a maneuver, refresh it and restore i
 
     """)
 }
+
+test "a note keeps its tabs, but can't control the terminal" {
+  odd = replayed("2027-01-04 09:00 clutch failure unaided note café,\tthen \u{1b}[2J\u{202e}")
+  shown = "café,\tthen \u{fffd}[2J\u{fffd}\n"
+  expect standings(odd).contains("  Latest note (2027-01-04 09:00): {shown}")
+}
