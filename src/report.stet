@@ -128,7 +128,7 @@ fn left_out(skill: Skill, steps: [Step]) -> List<Text> {
   lines
 }
 
-// Lists the attempts, and what each one did.
+// Lists the attempts, what each one did, and their notes.
 pub fn history(replay: Replay) -> Text {
   rows = replay.steps.map(step => {
     attempt = step.attempt
@@ -142,7 +142,15 @@ pub fn history(replay: Replay) -> Text {
     row
   })
 
-  unicode.format_table(rows, [])
+  // As a column, every note would be pushed past the longest list of maneuvers that were set back.
+  var text = ""
+  for at, row in unicode.format_table(rows, []).lines() {
+    text.add(row)
+    if replay.steps[at].note is some(note) { text.add("  {printable(note)}") }
+    text.add("\n")
+  }
+
+  text
 }
 
 fn effect_text(effect: Effect) -> Text {

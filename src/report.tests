@@ -169,4 +169,20 @@ test "a note keeps its tabs, but can't control the terminal" {
   odd = replayed("2027-01-04 09:00 clutch failure unaided note café,\tthen \u{1b}[2J\u{202e}")
   shown = "café,\tthen \u{fffd}[2J\u{fffd}\n"
   expect standings(odd).contains("  Latest note (2027-01-04 09:00): {shown}")
+  expect history(odd).ends_with("  {shown}")
+}
+
+test "the history ends each row with its own note, even an ignored repeat's" {
+  log = """
+    2027-01-04 09:00 clutch success prompted note forgot,  twice
+    2027-01-04 09:10 clutch success unaided
+    2027-01-04 09:10 clutch success unaided note copied from the paper sheet
+    """
+  expect history(replayed(log)) == """
+    line 1  2027-01-04 09:00  clutch  success  doesn't count: help was given  forgot,  twice
+    line 2  2027-01-04 09:10  clutch  success  counts
+    line 3  2027-01-04 09:10  clutch  success  ignored: already entered  copied from the paper sheet
+
+    """
+  expect standings(replayed(log)).contains("  Latest note (2027-01-04 09:00): forgot,  twice\n")
 }
