@@ -1,5 +1,6 @@
 // Writes a random school and its lessons as files, in all the layouts that README.md allows.
 import random
+import ./attempt { Attempt }
 import ./model { Entry, Model, Rule, after_a_break, conditions, day_number, random_rules }
 import ./model_report { Logged, short_time }
 
@@ -81,6 +82,23 @@ fn entry_words(edit rng: random.Rng, entry: Entry, now: Moment) -> List<Text> {
   }
 }
 
+// Often none. Its words look like the rest of a log, so that they'd be noticed if they were taken.
+fn random_note(edit rng: random.Rng, attempt: Attempt) -> Text? {
+  if rng.below(4) > 0 { return none }
+  var words: List<Text> = conditions + ["note", "m0", "success", "unaided", "introduced", "café"]
+  if attempt.outcome != :success or attempt.help != :unaided {
+    words.extend(["prompted", "assisted", "failure", "critical"])
+  }
+
+  var note = pick(edit rng, words)
+  for _ in 0..rng.below(4) {
+    note.add(pick(edit rng, [" ", "  ", ", ", ",", "\t"]))
+    note.add(pick(edit rng, words))
+  }
+
+  note
+}
+
 // The log has only entries that the model accepts. The model is left on a day that's no earlier.
 pub fn random_sample(edit rng: random.Rng, has_limits: Bool = false) -> Sample {
   var model = Model { rules: random_rules(edit rng, has_limits) }, order = List<Text>()
@@ -101,8 +119,11 @@ pub fn random_sample(edit rng: random.Rng, has_limits: Bool = false) -> Sample {
       }
       :attempt(attempt) => {
         effect = model.record(attempt) catch _ { continue }
-        add_line(edit rng, edit log, entry_words(edit rng, entry, now))
-        logged.push(Logged { line: log.size, attempt, effect })
+        note = random_note(edit rng, attempt)
+        var words = entry_words(edit rng, entry, now)
+        if note is some(text) { words.extend(["note", text]) }
+        add_line(edit rng, edit log, words)
+        logged.push(Logged { line: log.size, attempt, note, effect })
       }
     }
   }

@@ -5,7 +5,7 @@ import ./model { Model, Rule, Seen }
 import ./skill { Effect }
 
 // An attempt's line in the log, and what the model says that it did.
-pub data Logged { line: Int, attempt: Attempt, effect: Effect }
+pub data Logged { line: Int, attempt: Attempt, note: Text?, effect: Effect }
 
 pub fn short_time(moment: Moment) -> Text {
   full = "{moment}"  // As in 2027-01-04T09:30:00Z.
@@ -30,6 +30,13 @@ pub fn expected_standings(model: Model, order: [Text], logged: [Logged]) -> Text
       text.add(
         "  Ignored as already entered: {repeats.map(entry => "line {entry.line}").join(", ")}\n"
       )
+    }
+
+    for entry in reverse logged {
+      if entry.attempt.maneuver == name and entry.effect != :repeated and entry.note is some(note) {
+        text.add("  Latest note ({short_time(entry.attempt.at)}): {note}\n")
+        break
+      }
     }
   }
 
@@ -101,7 +108,7 @@ fn not_counted(model: Model, rule: Rule) -> List<Text> {
   if reasons.is_empty() { [] } else { ["Successes that don't count: {reasons.join(", ")}"] }
 }
 
-// One row of the history, with single spaces between its columns.
+// One row of the history, with single spaces between its words.
 pub fn expected_row(entry: Logged, order: [Text]) -> Text {
   did: Text = match entry.effect {
     :counted => "counts"
@@ -124,5 +131,6 @@ pub fn expected_row(entry: Logged, order: [Text]) -> Text {
   }
 
   attempt = entry.attempt
-  "line {entry.line} {short_time(attempt.at)} {attempt.maneuver} {attempt.outcome.name} {did}"
+  row = "line {entry.line} {short_time(attempt.at)} {attempt.maneuver} {attempt.outcome.name} {did}"
+  if entry.note is some(note) { "{row} {note.words().list().join(" ")}" } else { row }
 }

@@ -62,3 +62,13 @@ echo '2027-12-29 09:00 m50001 failure prompted' >> log
 expect_count 50000 ': independent$'
 expect_count 1 '^m50001: lapsed$'
 expect_count 49999 ': on hold$'
+
+# The first chain again, with a note on every attempt. One row of the history names 49,999 maneuvers.
+awk 'BEGIN {
+  for (i = 1; i <= 100000; i++) print "m" i " success unaided note first\nm" i " success unaided note second, at m" i
+  print "m50001 critical prompted note missed a cyclist"
+}' | stamp > log
+"$PROGRAM" --history chain log > out
+expect_count 100000 'counts  first$'
+expect_count 99999 '^  Latest note (.*): second, at m[0-9]*$'
+expect_count 1 '^  Latest note (2027-01-03 07:33:21): missed a cyclist$'
