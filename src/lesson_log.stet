@@ -84,6 +84,24 @@ pub fn replay(take school: Curriculum, log: Str, on: time.Date? = none) -> Repla
     }
   }
 
+  // No word in a note is ever taken as a condition.
+  claim if succeeds {
+    every step in result.steps {
+      any line in written {
+        line.number == step.line and are_ahead_of_any_note(step.attempt.conditions, line)
+      }
+    }
+  }
+
+  // A note is only given with the maneuver and time that it was written for.
+  claim if succeeds {
+    every maneuver, note in result.latest_notes() {
+      any line in written {
+        time_on(line) == note.at and line.words.get(2) == maneuver and is_note_on(line, note.text)
+      }
+    }
+  }
+
   var replayed = Replay { learner: Learner.new(school), on }
   for at, line in lines.read(log) {
     invariant are_steps_for(replayed.steps, written[..at].filter(done => not is_introduction(done)))
@@ -139,6 +157,14 @@ pub fn replay(take school: Curriculum, log: Str, on: time.Date? = none) -> Repla
 
 // The note of the latest recorded attempt at each maneuver that has one, by the maneuver's name.
 pub fn Replay.latest_notes(self) -> Map<Text, Note> {
+  claim every step in @steps {
+    if is_noted(step) { result.has(step.attempt.maneuver) }
+  }
+
+  claim every maneuver, note in result {
+    any at in 0..@steps.size { is_latest_note(@steps, at, maneuver, note) }
+  }
+
   var notes = Map<Text, Note>()
   for step in @steps {
     if step.note is some(text) and step.effect != :repeated {
@@ -199,7 +225,8 @@ fn read_entry(line: Line) -> Entry {
   claim if succeeds {
     match result {
       :introduction(maneuver) => is_introduction(line) and line.words[2] == maneuver
-      :attempt(attempt, _) => says(line, attempt) and not is_introduction(line)
+      :attempt(attempt, note) =>
+        says(line, attempt) and is_note_on(line, note) and not is_introduction(line)
     }
   }
 
@@ -274,8 +301,47 @@ pub spec fn says(line: Line, attempt: Attempt) -> Bool {
 
 pub spec fn are_steps_for(steps: [Step], written: [Line]) -> Bool {
   steps.size == written.size and every at, step in steps {
-    step.line == written[at].number and says(written[at], step.attempt)
+    step.line == written[at].number
+      and says(written[at], step.attempt)
+      and is_note_on(written[at], step.note)
+      and not is_belied_by_note(written[at])
   }
+}
+
+// Whether `note` is all that follows the first word "note" after the line's help. It's none if
+// there's no such word.
+pub spec fn is_note_on(line: Line, note: Text?) -> Bool {
+  if line.words.size < 5 { return false }
+  text = note else return not line.words[5..].has("note")
+  any at in 5..line.words.size - 1 {
+    line.words[at] == "note"
+      and not line.words[5..at].has("note")
+      and text == line.text_from(at + 1)
+  }
+}
+
+// Whether each condition is written after the line's help, with no word "note" before it there.
+pub spec fn are_ahead_of_any_note(conditions: [Text], line: Line) -> Bool {
+  every condition in conditions {
+    any at in 5..line.words.size {
+      line.words[at] == condition and not line.words[5..at + 1].has("note")
+    }
+  }
+}
+
+// Whether the step's attempt was recorded, and has a note.
+pub spec fn is_noted(step: Step) -> Bool { step.effect != :repeated and step.note is not none }
+
+// Whether `note` is from the step at `at`, and that's the last one at `maneuver` that's noted.
+pub spec fn is_latest_note(steps: [Step], at: Int, maneuver: Str, note: Note) -> Bool {
+  steps.get(at) is some(step)
+    and is_noted(step)
+    and step.attempt.maneuver == maneuver
+    and step.attempt.at == note.at
+    and step.note == note.text
+    and every later in at + 1..steps.size {
+      not (is_noted(steps[later]) and steps[later].attempt.maneuver == maneuver)
+    }
 }
 
 pub spec fn has_recorded(learner: Learner, attempt: Attempt) -> Bool {
@@ -348,7 +414,7 @@ proof fn fault_is_heeded(replayed: Replay, written: [Line], fault: Line) {
 }
 
 // The line's attempt is recorded with its help or its mistake, since no condition can stand for
-// one.
+// one, and no note on an unaided success tells of one.
 proof fn only_plain_successes_count(replayed: Replay, written: [Line], line: Line) {
   require are_steps_for(replayed.steps, written), written.has(line), tells_of_help_or_mistake(line)
   claim not has_counted(replayed.learner, line)
