@@ -81,8 +81,8 @@ A **curriculum** lists the conditions that the school tells apart, and then its 
 order. Each needs `successes`, which is at least 2. `builds-on` and `seen-in` are optional. So are
 `lapse-days` and `lapse-failures`, which each take one line and a whole number from 1 to 9999. A
 `conditions` line below the first maneuver is refused, since it's `seen-in` that requires a condition.
-No condition may be called `introduced`, `success`, `failure`, `critical`, `unaided`, `prompted` or
-`assisted`, in a file or in `Curriculum.new`.
+No condition may be called `introduced`, `success`, `failure`, `critical`, `unaided`, `prompted`,
+`assisted` or `note`, in a file or in `Curriculum.new`.
 
 ```text
 conditions dark traffic rain
@@ -103,12 +103,25 @@ a time and a maneuver, and then either `introduced`, or:
 - the outcome: `success`, `failure` or `critical`
 - the help: `unaided`, `prompted` (by word or gesture) or `assisted` (with the controls)
 - any conditions
+- optionally, the word `note` and then free text
 
 ```text
 2027-01-04 09:00    mirrors introduced
 2027-01-04 09:10    mirrors success  prompted
 2027-01-04 09:10:40 mirrors success  unaided traffic rain  # seconds tell two in a minute apart
-2027-01-04 09:25    mirrors critical assisted traffic
+2027-01-04 09:25    mirrors critical assisted traffic note pulled out, missed a cyclist
+```
+
+A **note** is the rest of its line, up to any comment. It's kept as written, less any spaces, tabs and
+commas at its ends, and it can't be empty. It doesn't change how the attempt counts, or whether two
+entries agree. But **an unaided success is refused if its note has the word `prompted`, `assisted`,
+`failure` or `critical`,** since a line that tells of help or a mistake must never count.
+
+`--history` shows every note at the end of its row. A maneuver's part of the report ends with the note
+of the latest attempt at it that has one, leaving out ignored repeats:
+
+```text
+  Latest note (2027-01-04 09:25): pulled out, missed a cyclist
 ```
 
 An entry that clashes with one above it is refused with both lines, since either may be the mistake.
@@ -156,12 +169,13 @@ one.
 `Learner.good_through` gives each maneuver's last good day. `Learner.skill` gives a maneuver's stage,
 evidence and lapse, and `Learner.waiting_for` and `Skill.missing_conditions` say what it still needs.
 For text, there are `curriculum_file.read`, `lesson_log.replay`, `report.standings` and
-`report.history`.
+`report.history`. Notes belong to a replay and not to a `Learner`: each of its steps has a `note`, and
+`Replay.latest_notes` gives each maneuver's latest.
 
 ## What's proved
 One maneuver is *beneath* another if the other builds on it, directly or through others.
 
-No `Curriculum` has a condition with one of the seven barred names, and `Curriculum.new` refuses
+No `Curriculum` has a condition with one of the eight barred names, and `Curriculum.new` refuses
 nothing else.
 
 These hold of a `Learner`, for any curriculum and any sequence of attempts and days:
@@ -206,6 +220,9 @@ These hold of any **lesson log** that's accepted:
 - Each success that counts is on a line that says `success unaided`.
 - A line with `prompted`, `assisted`, `failure` or `critical` anywhere after its maneuver never counts
   as a success, and nor does any other entry for that maneuver and time.
+- No word in a note is taken as a condition, and each attempt has just the note that's on its line.
+- `latest_notes` has a note for just the maneuvers that have one on a recorded attempt. It's the last
+  of those, and it comes with the maneuver and time of the line that it was written on.
 - If a day is given, the standings are for that day, and no attempt is later.
 - The replay keeps each attempt's effect, and those effects add up to just the successes that count.
 
@@ -221,13 +238,15 @@ time wherever the compiler couldn't show that they're safe.
 The rest is only tested:
 - **Splitting a file into lines and words,** and dropping its comments. That's compared with a plain
   reader on every text of up to five characters, from nine that matter.
+- **That a note's text is cut from its line as it's written.** The proofs only say which word it
+  starts at. The cutting is compared with a plain version on those same texts.
 - **That a `#` inside a word is refused.**
 - **That a sound file is accepted, and that a refusal names the right line,** or both lines of a
   clash.
 - **That the command passes on the whole of both files and the day,** and exits with the right code.
 - **All that the command prints,** including the "Can do without help" line, each maneuver's stage,
-  the dates of "Lapsed on" and "Good through", and the `--history` list. The proofs are about the
-  library's answers, and not the text made from them.
+  the dates of "Lapsed on" and "Good through", where each note is shown, and the `--history` list.
+  The proofs are about the library's answers, and not the text made from them.
 - **The finer points of a replay:** which attempt it says earned independence, why it says that a
   success doesn't count, and that it introduces no maneuver that the log doesn't mention.
 
