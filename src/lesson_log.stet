@@ -104,6 +104,8 @@ pub fn replay(take school: Curriculum, log: Str, on: time.Date? = none) -> Repla
 
   var replayed = Replay { learner: Learner.new(school), on }
   for at, line in lines.read(log) {
+    // Said here because the search for it is slow otherwise.
+    invariant identical(replayed.learner.curriculum, old school)
     invariant are_steps_for(replayed.steps, written[..at].filter(done => not is_introduction(done)))
     invariant every done in written[..at] {
       if is_introduction(done) { has_met(replayed.learner, done.words[2]) }
