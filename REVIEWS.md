@@ -54,3 +54,51 @@ The rest stay as they're built, and NOTES.md has them as rules.
    attempt that showed both maneuvers.
 6. **Should other projects be able to add the library?** `stet add` refuses this folder, since it's
    laid out as a program. A caller has to live in src/, as README.md's example does.
+
+## 2027-01-06: second review, after lapses and notes
+
+### What was tried
+- 10,000 random schools and logs, with limits, ties, repeats, notes and mixed separators and line
+  endings, through the built command, against a model written afresh. Every report agreed, and so did
+  each `--history` row's effect and note.
+- Notes that look like conditions, comments, entries or the word `note`, and notes and names with
+  accents, emoji, escapes, odd spaces and line breaks. Odd times and `--on` dates, limits that end
+  around the year 10000, and each gap that README.md or NOTES.md names.
+- Joined, empty and Latin-1 files, a link, a full disk, and the report fed back as a log.
+- The library from a caller: README.md's example, extreme days, and an attempt before an `as_of` day.
+- Size. Each of these took under 1 s: 500,000 notes, 500,000 repeats, a 9 MB note, and 100,000
+  attempts with lapses in a chain of 2,000 maneuvers, or among 300 that each build on all before.
+
+### Bugs
+None found.
+
+### For the owner to decide
+Each was seen, and follows from a ticket, README.md or NOTES.md. All but 3 and 6 could leave a learner
+called independent who shouldn't be.
+1. **Should a note be able to swallow a critical fault?** If two logs are joined by `cat`, and the
+   first ends in a note with no final line break, the second one's first entry joins that note:
+
+   ```text
+   2027-01-04 09:00 mirrors success unaided
+   2027-01-04 09:10 mirrors success unaided
+   2027-01-04 09:20 junction failure unaided note stalled2027-01-05 10:00 mirrors critical assisted
+   ```
+
+   The command prints `Can do without help: mirrors`, and exits with 0. The only sign is junction's
+   latest note. A comment there hides the fault with no sign at all. With neither, the line is refused.
+2. **Should `prompted.` or `Prompted` get past rule 10?** `success unaided note had to be prompted.`
+   counts, and can earn independence, but it's refused without the full stop. Notes are sentences, so
+   capitals and punctuation will be common.
+3. **Should a harmless note stop the whole report?** `success unaided note no failure today`, `note
+   never prompted` and `note power assisted steering` each exit with 1, though the ticket says that an
+   attempt counts as it would without its note. This is NOTES.md's open question. Settle it with 2,
+   since the check now stops some sound notes and passes some that tell of help.
+4. **Should a first refresher success expire?** With `lapse-days 30`, one success on 2027-03-01 and one
+   on 2032-03-01 restore a lapsed maneuver.
+5. **Should a success that was lost to a critical fault still keep up what's beneath it?** Mirrors has
+   `lapse-days 30`, and was last practiced on 2027-01-04. A success at junction on 2027-02-03, with a
+   critical fault there five minutes later, keeps mirrors independent through 2027-03-05.
+6. **Should ` #` end a note?** `note exit #2 missed` is shown as `exit`, with no warning.
+7. **Should the library insist on a day, as the command does?** With `lapse_days: 30`, a log from 2020
+   and no date, `lesson_log.replay` and `report.standings` give `Can do without help: mirrors`, with
+   no "As of" line. Only "Good through 2020-01-31" shows that the answer is old.
