@@ -115,7 +115,8 @@ a time and a maneuver, and then either `introduced`, or:
 A **note** is the rest of its line, up to any comment. It's kept as written, less any spaces, tabs and
 commas at its ends, and it can't be empty. It doesn't change how the attempt counts, or whether two
 entries agree. But **an unaided success is refused if its note has the word `prompted`, `assisted`,
-`failure` or `critical`,** since a line that tells of help or a mistake must never count.
+`failure` or `critical`,** since a line that tells of help or a mistake must never count. Only those
+exact words are caught, so with `Prompted`, or `prompted.` and its full stop, the success still counts.
 
 `--history` shows every note at the end of its row. A maneuver's part of the report ends with the note
 of the latest attempt at it that has one, leaving out ignored repeats:
@@ -181,8 +182,8 @@ nothing else.
 These hold of a `Learner`, for any curriculum and any sequence of attempts and days:
 - A maneuver is earned exactly when the successes that count are enough, and cover its conditions.
   It's independent exactly when it's earned, it isn't lapsed, and its prerequisites are independent.
-- Each success that counts is a recorded, unaided success at that maneuver, and no two have the same
-  time.
+- Each success that counts toward a maneuver is a recorded, unaided success at it, and no two of them
+  have the same time.
 - Each one that counts is later than every recorded critical fault in that maneuver or beneath it.
 - A maneuver is only independent while all beneath it are, and only on hold while one of them is
   lapsed. It only has successes that count while its prerequisites are earned.
@@ -214,20 +215,20 @@ These hold of any **curriculum file** that's accepted:
 - All that's listed under a maneuver is required of it.
 
 These hold of any **lesson log** that's accepted:
-- Every introduction is noted. Every other line is recorded as an attempt, just as it's written. The
-  learner's history is those attempts, in order, without the repeats.
+- No introduction is passed over. Every other line is recorded as an attempt, just as it's written.
+  The learner's history is those attempts, in order, without the repeats.
 - No critical fault is skipped: whatever counts toward its maneuver, or one above it, is later.
 - Each success that counts is on a line that says `success unaided`.
-- A line with `prompted`, `assisted`, `failure` or `critical` anywhere after its maneuver never counts
-  as a success, and nor does any other entry for that maneuver and time.
-- No word in a note is taken as a condition, and each attempt has just the note that's on its line.
-- `latest_notes` has a note for just the maneuvers that have one on a recorded attempt. It's the last
-  of those, and it comes with the maneuver and time of the line that it was written on.
+- A line with the exact word `prompted`, `assisted`, `failure` or `critical` after its maneuver never
+  counts as a success, and nor does any other entry for that maneuver and time. That leaves out
+  comments, and forms such as `Prompted` or `prompted.` in a note.
+- No word in a note is taken as a condition, and an attempt has a note exactly when its line has one.
+- `latest_notes` gives each maneuver's last note on a recorded attempt, if it has one, and no others.
+  Each comes with the maneuver and time of the line that it was written on.
 - If a day is given, the standings are for that day, and no attempt is later.
-- The replay keeps each attempt's effect, and those effects add up to just the successes that count.
+- Following what the replay says that each attempt did gives just the successes that count.
 
-The command prints no report if its curriculum or its log is refused, or if the curriculum has
-`lapse-days` and there's no `--on`.
+The command prints no report if its curriculum or its log is refused.
 
 ### Where the proofs stop
 The proofs about the files start from lines that are already split into words. They take Stet's own
@@ -238,17 +239,20 @@ time wherever the compiler couldn't show that they're safe.
 The rest is only tested:
 - **Splitting a file into lines and words,** and dropping its comments. That's compared with a plain
   reader on every text of up to five characters, from nine that matter.
-- **That a note's text is cut from its line as it's written.** The proofs only say which word it
-  starts at. The cutting is compared with a plain version on those same texts.
+- **That a note's text is what was written.** The proofs say which line a note belongs to, but not
+  that it's cut from that line correctly. That's compared with a plain version on those same texts.
 - **That a `#` inside a word is refused.**
 - **That a sound file is accepted, and that a refusal names the right line,** or both lines of a
   clash.
+- **That the command requires `--on` if any maneuver has `lapse-days`.** The proof takes on trust the
+  code that looks for those limits.
 - **That the command passes on the whole of both files and the day,** and exits with the right code.
 - **All that the command prints,** including the "Can do without help" line, each maneuver's stage,
   the dates of "Lapsed on" and "Good through", where each note is shown, and the `--history` list.
   The proofs are about the library's answers, and not the text made from them.
-- **The finer points of a replay:** which attempt it says earned independence, why it says that a
-  success doesn't count, and that it introduces no maneuver that the log doesn't mention.
+- **The finer points of a replay:** which attempts it says earned, lapsed, refreshed or restored a
+  maneuver, why it says that a success doesn't count, and that it introduces no maneuver that the log
+  doesn't mention.
 
 For those, the tests write random schools, with and without limits, and lessons as files. They run the
 command on them, and compare all that it prints with a slow model. They also put one bad line at a
@@ -256,4 +260,5 @@ random place in either file, compare the library with the model after every entr
 on 100,000 maneuvers and on a log of 400,000 lines.
 
 Nothing can check that a log is true. An observation that's entered again with another time is taken
-as a new one.
+as a new one. An entry that runs on from a note or a comment, with no line break, is taken as part of
+that text, even if it's a critical fault.
