@@ -102,3 +102,56 @@ called independent who shouldn't be.
 7. **Should the library insist on a day, as the command does?** With `lapse_days: 30`, a log from 2020
    and no date, `lesson_log.replay` and `report.standings` give `Can do without help: mirrors`, with
    no "As of" line. Only "Good through 2020-01-31" shows that the answer is old.
+
+## 2027-01-06: third review, where the second didn't look
+
+### What was tried
+- Damaged files. 30,000 random schools and logs, with lines dropped, doubled, swapped, joined, cut or
+  mistyped, through the built command, against a checker written afresh. They agreed on which to
+  refuse, the line at fault, both lines of a clash, each circle of prerequisites, and the report's order.
+- One change for the worse. In 4,000 more, one attempt or one requirement at a time was made worse or
+  stricter. With no limits, that never made a learner independent. With limits it can, as in 1 below.
+- The library, on 3,000 learners with ties and dates around 1970. Calling `as_of` each day, jumping to
+  the day and rebuilding from `history` all agreed, and each `good_through` was exact.
+- Each example file cut at every byte, a log replaced while it's read, slow and named pipes, a reader
+  that waits 70 s, UTF-16, a byte order mark or NULs inside a log, odd file names and odd options.
+- Every Unicode character in a note, but `#` and the line breaks. Only controls, direction marks and
+  128 private-use characters (from U+10FE80) are printed as U+FFFD.
+- Size. Each took about 2 s or less: a circle of 100,000 maneuvers, and 100,000 attempts with 2,000
+  at each time, with 5,000 prerequisites, or with every other one failing under 2,000 conditions. A
+  file's size has no limit, so with an endless one the command runs until it's killed.
+
+### Bugs
+None found.
+
+### For the owner to decide
+Each was seen, and follows from a ticket, README.md or NOTES.md. The first four could leave a learner
+called independent who shouldn't be. The second review's seven questions are still open too.
+1. **Should `lapse-days` also expire the successes toward earning a maneuver?** They never expire, so
+   a worse record can get a better standing. With `successes 2` and `lapse-days 30`, and
+   `--on 2027-01-04`, this log leaves junction lapsed:
+
+   ```text
+   2020-01-04 09:00 junction success unaided
+   2020-01-04 09:10 junction success unaided
+   2027-01-04 09:00 junction success unaided
+   ```
+
+   But change the second line to `prompted`, or raise the school to `successes 3`, and the command
+   prints `Can do without help: junction`. Likewise, one drive in the dark in 2020 still meets
+   `seen-in dark`. Settle it with the second review's 4, which asks the same of a refresher.
+2. **Should needing help show, once a maneuver is earned?** After junction is earned, 20 lines of
+   `success assisted` in a row leave it independent, even with `lapse-failures 2`. The report has no
+   sign of them, though it counts ordinary failures. `--history` has no column for help, so each row
+   says `success  still independent`, just as an unaided one does.
+3. **Should the report say what an earned maneuver required?** A curriculum that's cut off just before
+   its last line, `seen-in dark`, is still sound. Two successes by day then earn the maneuver, and its
+   part of the report looks just as it would if the dark had been required and seen.
+4. **Should a log name its learner?** If Sam's log and Kim's later one are joined, and each has one
+   success, they earn the maneuver between them, with exit 0.
+5. **Should a new requirement reach back?** If a school adds a prerequisite beneath an earned maneuver,
+   all its old successes become "ahead of a prerequisite". They stay so once the new one is earned.
+6. **Should the library's days be the school's, and not UTC's?** After a success at
+   `2027-01-04T16:40:00-08:00`, `as_of` for 2027-01-04 is refused as already past, and `lapse_days: 3`
+   is good through 2027-01-08. A log with that local time would give 2027-01-07. README.md says that
+   `day_of` is in UTC, but its example passes `Clock.now()`, as a caller in any zone might.
