@@ -871,3 +871,26 @@ test "a maneuver can be called note, and shows its note when it's lapsed or on h
     """
   expect_answer(school_text, log_text, CommandResult { stdout }, "--on 2027-02-04")
 }
+
+const plain_school = "maneuver mirrors\n  successes 2\nmaneuver junction\n  successes 2\n"
+
+fn runs_on(start: Str) -> Text {
+  "the attempt at {start} comes after other text, so give it a line of its own"
+}
+
+test "a critical fault that runs on from a note or a comment is refused" with scenarios {
+  (joined, start) = each(
+    (
+      "2027-01-04 09:20 junction failure unaided note stalled2027-01-05 10:00 mirrors critical assisted",
+      "2027-01-05 10:00",
+    ),
+    ("# end of lesson 12027-01-05 10:00:30, mirrors\tcritical assisted", "2027-01-05 10:00:30"),
+  )
+  log_text = """
+    2027-01-04 09:00 mirrors success unaided
+    2027-01-04 09:10 mirrors success unaided
+    {joined}
+    {each("", "2027-01-05 10:10 junction success unaided")}
+    """
+  expect_answer(plain_school, log_text, refusal("lessons", 3, runs_on(start)))
+}
