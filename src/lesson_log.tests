@@ -1,3 +1,7 @@
+import random
+import ./curriculum_file
+import ./model_files { pick, random_sample }
+
 fn school() -> Curriculum {
   var school = Curriculum.new(["dark", "rain"])
   school.add("clutch", 2)
@@ -145,5 +149,23 @@ test "only an unaided success is refused for a note that tells of help or a mist
   expect complaint("{start} success unaided note un{word} # {word}") == "accepted"
   for event in ["success prompted", "success assisted", "failure unaided", "critical unaided"] {
     expect complaint("{start} {event} note {word}") == "accepted"
+  }
+}
+
+test "no attempt is silently lost with the line break before it" (seed: u64) {
+  var rng = random.new(seed)
+  sample = random_sample(edit rng)
+  (rules, log) = (curriculum_file.read(sample.school.join("\n")), sample.log)
+  for entry in sample.logged.filter(entry => entry.line > 1) {
+    above = entry.line - 2
+    joined = log[above] + pick(edit rng, ["", " ", "\u{feff}"]) + log[above + 1]
+    text = (log[..above] + [joined] + log[above + 2..]).join("\n")
+    replayed = replay(rules, text) catch bad {
+      expect bad.number == above + 1
+      continue
+    }
+
+    expect replayed.steps.size == sample.logged.size
+    expect replayed.steps.map(step => step.attempt) == sample.logged.map(kept => kept.attempt)
   }
 }
