@@ -31,6 +31,7 @@ both, rule 10 would have to say "outside a comment or a note".
     not on the next.
 14. No word in a note is ever taken as a condition.
 15. A note is only shown with the maneuver and time that it was written for.
+16. No attempt is silently lost by running on from a note's or a comment's text.
 
 ## Other rules
 - A success ahead of a prerequisite doesn't count, and isn't saved for later.
@@ -71,3 +72,4 @@ both, rule 10 would have to say "outside a comment or a note".
 - A tab inside a note is printed as it is. Any other control character or direction mark is printed
   as U+FFFD, so that a note can't control the terminal.
 - In `--history`, a note comes two spaces after its row's last word, and isn't lined up in a column.
+- A line with an attempt that runs on, and with another mistake too, is refused for the other one.

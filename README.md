@@ -125,6 +125,18 @@ of the latest attempt at it that has one, leaving out ignored repeats:
   Latest note (2027-01-04 09:25): pulled out, missed a cyclist
 ```
 
+**An attempt has to begin its line.** Otherwise, joining two logs could hide one in a note or a comment,
+if the first log had no final line break. An attempt *starts* with a date, a time, any one word, and
+then `success`, `failure` or `critical`. A line of a log is refused if such a start comes after other
+text, even in a note or a comment, and even with its date joined to the word before. Only spaces, tabs,
+commas and a single `#` may come before it, so an entry can still be commented out. The rule has limits:
+- An attempt that runs on from a line with nothing but a `#` looks commented out, and is passed over.
+- One whose start is mistyped isn't caught, as with `2027-02-30`, `9:00`, `hill start` or `Critical`.
+  Nor is an introduction. Each becomes part of the note or the comment.
+- A note or a comment that only quotes the start of an attempt is refused too, and so is an entry
+  that's commented out with `##`, or at the end of another entry's line.
+- It isn't applied to a curriculum, where whatever runs on from a comment is part of that comment.
+
 An entry that clashes with one above it is refused with both lines, since either may be the mistake.
 If it's out of order, the other is the nearest attempt that was recorded, so never an introduction or
 an ignored repeat. If two entries disagree, it's the line where that observation was first entered.
@@ -242,6 +254,8 @@ The rest is only tested:
 - **That a note's text is what was written.** The proofs say which line a note belongs to, but not
   that it's cut from that line correctly. That's compared with a plain version on those same texts.
 - **That a `#` inside a word is refused.**
+- **That an attempt that runs on from other text is refused.** Each attempt of a random log is joined
+  in turn to the line above it, and none may be lost.
 - **That a sound file is accepted, and that a refusal names the right line,** or both lines of a
   clash.
 - **That the command requires `--on` if any maneuver has `lapse-days`.** The proof takes on trust the
@@ -260,5 +274,4 @@ random place in either file, compare the library with the model after every entr
 on 100,000 maneuvers and on a log of 400,000 lines.
 
 Nothing can check that a log is true. An observation that's entered again with another time is taken
-as a new one. An entry that runs on from a note or a comment, with no line break, is taken as part of
-that text, even if it's a critical fault.
+as a new one.

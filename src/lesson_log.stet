@@ -32,13 +32,13 @@ pub type Replay {
     skill.evidence.successes == left_by(@steps, @learner.curriculum.maneuvers[id].name)
   }
 
-type Entry = introduction(maneuver: Text) | attempt(Attempt, note: Text?)
+type Entry = comment | introduction(maneuver: Text) | attempt(Attempt, note: Text?)
 
 // A bad line fails the whole replay, because the one that's skipped might be a critical fault.
 // Nor are the lines sorted, since a fault with a mistyped date would move to where it costs
 // nothing. The standings are for the end of the day `on`, or else for the last attempt's day.
 pub fn replay(take school: Curriculum, log: Str, on: time.Date? = none) -> Replay fails BadLine {
-  spec written = lines.read(log)
+  spec written = lines.read_with_comments(log)
   claim if succeeds { identical(result.learner.curriculum, old school) }
 
   // The standings are for the day that was asked for, and no attempt is later.
@@ -48,9 +48,9 @@ pub fn replay(take school: Curriculum, log: Str, on: time.Date? = none) -> Repla
       and every step in result.steps { day_of(step.attempt.at) <= date.day_number() }
   }
 
-  // Each line is an introduction that was noted, or else has its own step.
+  // Each line is a comment or an introduction that was noted, or else has its own step.
   claim if succeeds {
-    are_steps_for(result.steps, written.filter(line => not is_introduction(line)))
+    are_steps_for(result.steps, written.filter(line => is_attempt(line)))
   }
 
   claim if succeeds {
@@ -103,16 +103,17 @@ pub fn replay(take school: Curriculum, log: Str, on: time.Date? = none) -> Repla
   }
 
   var replayed = Replay { learner: Learner.new(school), on }
-  for at, line in lines.read(log) {
+  for at, line in lines.read_with_comments(log) {
     // Said here because the search for it is slow otherwise.
     invariant identical(replayed.learner.curriculum, old school)
-    invariant are_steps_for(replayed.steps, written[..at].filter(done => not is_introduction(done)))
+    invariant are_steps_for(replayed.steps, written[..at].filter(done => is_attempt(done)))
     invariant every done in written[..at] {
       if is_introduction(done) { has_met(replayed.learner, done.words[2]) }
     }
 
     line.check_words()
     match read_entry(line) {
+      :comment => {}
       :introduction(maneuver) => replayed.learner.introduce(maneuver) catch e {
         fail line.bad("{e}")
       }
@@ -125,6 +126,8 @@ pub fn replay(take school: Curriculum, log: Str, on: time.Date? = none) -> Repla
         })
       }
     }
+
+    check_nothing_runs_on(line)
   }
 
   if on is some(date) { replayed.end_on(date) }
@@ -132,7 +135,7 @@ pub fn replay(take school: Curriculum, log: Str, on: time.Date? = none) -> Repla
   prove every line in written {
     if line.words.get(3) == "critical" { has_heeded(replayed.learner, line) }
   } by {
-    fault_is_heeded(replayed, written.filter(other => not is_introduction(other)), line)
+    fault_is_heeded(replayed, written.filter(other => is_attempt(other)), line)
   }
 
   prove every skill in replayed.learner.skills {
@@ -140,18 +143,13 @@ pub fn replay(take school: Curriculum, log: Str, on: time.Date? = none) -> Repla
       any line in written { says(line, success) }
     }
   } by {
-    success_is_written(
-      replayed,
-      written.filter(other => not is_introduction(other)),
-      skill,
-      success,
-    )
+    success_is_written(replayed, written.filter(other => is_attempt(other)), skill, success)
   }
 
   prove every line in written {
     if tells_of_help_or_mistake(line) { not has_counted(replayed.learner, line) }
   } by {
-    only_plain_successes_count(replayed, written.filter(other => not is_introduction(other)), line)
+    only_plain_successes_count(replayed, written.filter(other => is_attempt(other)), line)
   }
 
   replayed
@@ -226,11 +224,13 @@ fn read_entry(line: Line) -> Entry {
 
   claim if succeeds {
     match result {
+      :comment => line.words.is_empty()
       :introduction(maneuver) => is_introduction(line) and line.words[2] == maneuver
-      :attempt(attempt, note) =>
-        says(line, attempt) and is_note_on(line, note) and not is_introduction(line)
+      :attempt(attempt, note) => says(line, attempt) and is_note_on(line, note) and is_attempt(line)
     }
   }
+
+  if line.words.is_empty() { return :comment }
 
   [day, clock, maneuver, event, ..] =
     line.words else fail line.bad("expected a date, a time, a maneuver and what happened")
@@ -276,10 +276,29 @@ fn read_conditions_and_note(line: Line) -> (List<Text>, Text?) {
   (rest[..count], line.text_from(5 + count + 1))
 }
 
+// An attempt that has lost the line break before it would pass for part of a note or a comment. One
+// with just a # before it was commented out on purpose.
+fn check_nothing_runs_on(line: Line) {
+  words = line.all_words()
+  for at in 0..words.size - 3 {
+    if Outcome.from_name(words[at + 3]) is none { continue }
+    (day, clock) = (words[at].last_bytes("YYYY-MM-DD".size), words[at + 1])
+    if time.Date.parse(day) is none or time.TimeOfDay.parse(clock) is none { continue }
+    if words[..at + 1].join("").trim_suffix(day) is not "" | "#" {
+      start = system.unquoted_line("{day} {clock}")
+      fail line.bad("the attempt at {start} comes after other text, so give it a line of its own")
+    }
+  }
+}
+
 // The rest of this file defines the claims' terms.
 
 pub spec fn is_introduction(line: Line) -> Bool {
   line.words.size == 4 and line.words[3] == "introduced"
+}
+
+pub spec fn is_attempt(line: Line) -> Bool {
+  not line.words.is_empty() and not is_introduction(line)
 }
 
 // The time that a line begins with.

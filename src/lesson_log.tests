@@ -152,6 +152,47 @@ test "only an unaided success is refused for a note that tells of help or a mist
   }
 }
 
+test "only separators and one # may come before the start of an attempt" {
+  start = "2027-01-05 10:00,\t{each("mirrors", "unknown", "#")} {each(Outcome.all).name}"
+  for before in ["#", "# ", " ,\t#, "] { expect complaint("{before}{start}") == "accepted" }
+  for before in [
+    "##",
+    "# # ",
+    "#é",
+    "#\u{feff}",
+    "# see ",
+    "# 2027-01-04 09:00 clutch success unaided",
+    "2027-01-04 09:00 clutch introduced # ",
+    "2027-01-04 09:00 clutch failure unaided #",
+    "2027-01-04 09:00 clutch failure unaided note ",
+  ] {
+    expect complaint("{before}{start}")
+      == "1: the attempt at 2027-01-05 10:00 comes after other text, so give it a line of its own"
+  }
+}
+
+test "a note or a comment may have less than the start of an attempt" {
+  text = each(
+    "2027-01-05 10:00 mirrors",
+    "2027-01-05 10:00 critical",
+    "2027-01-05 10:00 mirrors introduced",
+    "2027-01-05 10:00 mirrors Critical",
+    "2027-01-05 10:00 hill start critical",
+    "2027-01-05 at mirrors critical",
+    "2027-01-05 25:00 mirrors critical",
+    "2027-02-30 10:00 mirrors critical",
+    "10:00 mirrors critical",
+  )
+  expect complaint("2027-01-04 09:00 clutch failure unaided {each("note", "#")} {text}")
+    == "accepted"
+}
+
+test "an attempt that runs on from a comment is refused in its turn" {
+  slip = "# end2027-01-05 10:00 mirrors critical assisted\n"
+  expect complaint(slip + "critical").starts_with("1: the attempt at ")
+  expect complaint("critical\n" + slip).starts_with("1: expected a date")
+}
+
 test "no attempt is silently lost with the line break before it" (seed: u64) {
   var rng = random.new(seed)
   sample = random_sample(edit rng)

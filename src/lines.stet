@@ -14,9 +14,17 @@ const other_endings: List<Text> = ["\r\n", "\r", "\u{b}", "\u{c}", "\u{85}", "\u
 
 const separators = ascii_set(" \t,")
 
-// Returns the lines that have words. Commas separate words just as spaces do. A comment begins at a
-// word that begins with #. Any other # stays in its word, for `check_words` to refuse.
+// Returns the lines that have words.
 pub fn read(text: Str) -> List<Line> {
+  var lines = read_with_comments(text)
+  lines.retain(line => not line.words.is_empty())
+  lines
+}
+
+// Returns the lines that have words or a comment. Commas separate words just as spaces do. A
+// comment begins at a word that begins with #. Any other # stays in its word, for `check_words` to
+// refuse.
+pub fn read_with_comments(text: Str) -> List<Line> {
   var plain: Text = text.trim_prefix("\u{feff}")
   for ending in other_endings {
     if plain.contains(ending) { plain = plain.replace(ending, "\n") }
@@ -30,7 +38,9 @@ pub fn read(text: Str) -> List<Line> {
       words.push(word)
     }
 
-    if not words.is_empty() { lines.push(Line { number: index + 1, words, text: line }) }
+    if not words.is_empty() or line.has('#') {
+      lines.push(Line { number: index + 1, words, text: line })
+    }
   }
 
   lines
@@ -42,6 +52,11 @@ pub fn Line.check_words(self) {
   if @words.any(word => word.has('#')) {
     fail @bad("a comment needs a space before its #, and a name can't have one")
   }
+}
+
+// The line's words, and then those of its comment, with their # signs.
+pub fn Line.all_words(self) -> List<Str> {
+  @text.split_in(separators).filter(word => not word.is_empty())
 }
 
 // The words from the one at `first` to the last, with whatever was written between them.

@@ -894,3 +894,13 @@ test "a critical fault that runs on from a note or a comment is refused" with sc
     """
   expect_answer(plain_school, log_text, refusal("lessons", 3, runs_on(start)))
 }
+
+test "a curriculum's comment may quote an attempt" with scenarios {
+  with_tool(() => {
+    write_file("quoting", concat([
+      school,
+      "# added after 2027-01-05 10:00 mirrors critical assisted\n",
+    ]))
+    expect run_command("quoting lessons") == run_command("school lessons")
+  })
+}
