@@ -904,3 +904,39 @@ test "a curriculum's comment may quote an attempt" with scenarios {
     expect run_command("quoting lessons") == run_command("school lessons")
   })
 }
+
+test "a capital or a full stop doesn't let a prompted attempt count" with scenarios {
+  note = each("had to be prompted.", "Prompted at the lights", "Fine (Prompted).")
+  log_text = """
+    2027-01-04 09:00 mirrors success unaided note Smooth.
+    2027-01-04 09:10 mirrors success unaided note {note}
+    """
+  message =
+    "the note on an unaided success can't say prompted, so correct the entry or reword the note"
+  expect_answer(plain_school, log_text, refusal("lessons", 2, message))
+}
+
+test "longer words, a date in a note and entries that are commented out are let through"
+    with scenarios {
+  log_text = """
+    2027-01-04 09:00 mirrors success unaided note Unprompted, with no failures.
+    2027-01-04 09:10 mirrors success unaided note try again on 2027-01-11 09:00 in town # Prompted? No.
+      # 2027-01-04 09:15 mirrors critical assisted
+    #2027-01-04 09:16 mirrors failure unaided
+    2027-01-04 09:20 junction success prompted note Prompted at the lights.
+    """
+  stdout = """
+    Can do without help: mirrors
+
+    mirrors: independent
+      Earned on 2027-01-04 09:10, with 2 successes
+      Latest note (2027-01-04 09:10): try again on 2027-01-11 09:00 in town
+
+    junction: practicing
+      Successes that count: 0 (needs 2)
+      Successes that don't count: 1 with help
+      Latest note (2027-01-04 09:20): Prompted at the lights.
+
+    """
+  expect_answer(plain_school, log_text, CommandResult { stdout })
+}
