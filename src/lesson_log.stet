@@ -392,19 +392,38 @@ pub spec fn has_heeded(learner: Learner, fault: Line) -> Bool {
 
 // Whether any word after the line's maneuver is one for help or a mistake.
 pub spec fn tells_of_help_or_mistake(line: Line) -> Bool {
-  any at in 3..line.words.size {
+  notes_help_or_mistake(line) or any at in 3..line.words.size {
     line.words[at] is "prompted" | "assisted" | "failure" | "critical"
   }
 }
 
+// Whether the line's note has such a word, in any case and with any punctuation around it.
+pub spec fn notes_help_or_mistake(line: Line) -> Bool {
+  any at in 6..line.words.size {
+    line.words[5..at].has("note") and has_telling_run(line.words[at].lower_ascii())
+  }
+}
+
+pub spec fn has_telling_run(text: [u8]) -> Bool {
+  any start in 0..text.size {
+    any end in start + 1..=text.size {
+      is_run_of_letters(text, start, end)
+        and text[start..end] is "prompted" | "assisted" | "failure" | "critical"
+    }
+  }
+}
+
+// Whether `text[start..end]` is all letters, with no letter on either side.
+pub spec fn is_run_of_letters(text: [u8], start: Int, end: Int) -> Bool {
+  0 <= start < end <= text.size
+    and (start == 0 or not text[start - 1].is_letter())
+    and (end == text.size or not text[end].is_letter())
+    and every at in start..end { text[at].is_letter() }
+}
+
 // Whether the line gives an unaided success, and then a note that tells of help or a mistake.
 pub spec fn is_belied_by_note(line: Line) -> Bool {
-  line.words.get(3) == "success"
-    and line.words.get(4) == "unaided"
-    and any at in 6..line.words.size {
-      line.words[5..at].has("note")
-        and line.words[at] is "prompted" | "assisted" | "failure" | "critical"
-    }
+  line.words.get(3) == "success" and line.words.get(4) == "unaided" and notes_help_or_mistake(line)
 }
 
 // Whether a success counts that has the line's time and maneuver.

@@ -152,6 +152,20 @@ test "only an unaided success is refused for a note that tells of help or a mist
   }
 }
 
+test "a note's words are its runs of the letters A to Z, whatever their case" {
+  word = each("prompted", "assisted", "failure", "critical")
+  written = each(word.lower_ascii(), word.upper_ascii(), word[..1].upper_ascii() + word[1..])
+  start = "2027-01-04 09:00 clutch success unaided note"
+  refused =
+    "1: the note on an unaided success can't say {word}, so correct the entry or reword the note"
+  for c in "azAZ@[`\{09 ,.-_'()é\u{a0}—".chars {
+    expected: Text = if c is 'a' | 'z' | 'A' | 'Z' { "accepted" } else { refused }
+    for note in ["{c}{written}", "{written}{c}", "non{c}{written}", "so {c}{written}{c}{c}once"] {
+      expect complaint("{start} {note}") == expected
+    }
+  }
+}
+
 test "only separators and one # may come before the start of an attempt" {
   start = "2027-01-05 10:00,\t{each("mirrors", "unknown", "#")} {each(Outcome.all).name}"
   for before in ["#", "# ", " ,\t#, "] { expect complaint("{before}{start}") == "accepted" }
