@@ -1,11 +1,7 @@
 # Notes
 
 ## Open questions about the spec
-**May the note on an unaided success say `prompted`, `assisted`, `failure` or `critical`?** The ticket
-for notes says that an attempt counts as it would without its note, but rule 10 says that such a line
-never counts. The ticket doesn't name that rule, so it stands, and the line is refused. That stops
-`success unaided note prompted at the lights`, but also `success unaided note never prompted`. To allow
-both, rule 10 would have to say "outside a comment or a note".
+None.
 
 ## Rules that must always hold
 1. Nobody is called independent at a maneuver without the school's number of successes at it, which
@@ -23,7 +19,7 @@ both, rule 10 would have to say "outside a comment or a note".
 9. No word is dropped from either file unless it's in a comment that is set off from the words
    before it.
 10. A line that says `prompted`, `assisted`, `failure` or `critical` after its maneuver, outside a
-    comment, never counts as a success.
+    comment, never counts as a success. In a note, a word is a run of the letters A to Z, in any case.
 11. When an entry is refused for clashing with another, the message names both lines.
 12. While a maneuver is lapsed, neither it nor anything above it is called independent, and nothing
     above it is earned or refreshed.
@@ -67,8 +63,8 @@ both, rule 10 would have to say "outside a comment or a note".
 - A limit is read as `successes` is, so `+30` and `030` are 30.
 - A mistake in the curriculum is reported ahead of a missing `--on`, and one in the log isn't.
 - "Good through" may be after the year 9999, and then has a year of five digits.
-- Only the four exact words are barred from the note on an unaided success, so `Prompted` and
-  `prompted.` aren't. The line is refused wherever it is, even as a repeat or ahead of a prerequisite.
+- An unaided success with a barred word in its note is refused wherever it is, even as a repeat or
+  ahead of a prerequisite. The message gives the first such word, in lower case.
 - A tab inside a note is printed as it is. Any other control character or direction mark is printed
   as U+FFFD, so that a note can't control the terminal.
 - In `--history`, a note comes two spaces after its row's last word, and isn't lined up in a column.

@@ -115,8 +115,10 @@ a time and a maneuver, and then either `introduced`, or:
 A **note** is the rest of its line, up to any comment. It's kept as written, less any spaces, tabs and
 commas at its ends, and it can't be empty. It doesn't change how the attempt counts, or whether two
 entries agree. But **an unaided success is refused if its note has the word `prompted`, `assisted`,
-`failure` or `critical`,** since a line that tells of help or a mistake must never count. Only those
-exact words are caught, so with `Prompted`, or `prompted.` and its full stop, the success still counts.
+`failure` or `critical`,** since a line that tells of help or a mistake must never count. For this
+check, a note's words are its unbroken runs of the letters A to Z, whatever their case. So `Prompted.`,
+`(ASSISTED)`, `non-critical` and `never prompted` are all refused, but `unprompted` and `failures`
+aren't. **Other wording isn't caught:** with `needed a prompt` or `took the wheel`, the success counts.
 
 `--history` shows every note at the end of its row. A maneuver's part of the report ends with the note
 of the latest attempt at it that has one, leaving out ignored repeats:
@@ -231,9 +233,9 @@ These hold of any **lesson log** that's accepted:
   The learner's history is those attempts, in order, without the repeats.
 - No critical fault is skipped: whatever counts toward its maneuver, or one above it, is later.
 - Each success that counts is on a line that says `success unaided`.
-- A line with the exact word `prompted`, `assisted`, `failure` or `critical` after its maneuver never
-  counts as a success, and nor does any other entry for that maneuver and time. That leaves out
-  comments, and forms such as `Prompted` or `prompted.` in a note.
+- A line with the word `prompted`, `assisted`, `failure` or `critical` after its maneuver never counts
+  as a success, and nor does any other entry for that maneuver and time. That covers forms such as
+  `Prompted` or `prompted.` in a note, and leaves out comments.
 - No word in a note is taken as a condition, and an attempt has a note exactly when its line has one.
 - `latest_notes` gives each maneuver's last note on a recorded attempt, if it has one, and no others.
   Each comes with the maneuver and time of the line that it was written on.

@@ -32,6 +32,8 @@ pub type Replay {
     skill.evidence.successes == left_by(@steps, @learner.curriculum.maneuvers[id].name)
   }
 
+const letters = ascii_set_where(byte => byte.is_letter())
+
 type Entry = comment | introduction(maneuver: Text) | attempt(Attempt, note: Text?)
 
 // A bad line fails the whole replay, because the one that's skipped might be a critical fault.
@@ -264,8 +266,8 @@ fn read_conditions_and_note(line: Line) -> (List<Text>, Text?) {
 
   // A line that tells of help or a mistake must never count, and to pass over it would hide that.
   if line.words[3] == "success" and line.words[4] == "unaided" {
-    for word in rest[count + 1..] {
-      if word is "prompted" | "assisted" | "failure" | "critical" {
+    for written in rest[count + 1..] {
+      if word_for_help_or_mistake(written.lower_ascii()) is some(word) {
         fail line.bad(
           "the note on an unaided success can't say {word}, so correct the entry or reword the note"
         )
@@ -274,6 +276,21 @@ fn read_conditions_and_note(line: Line) -> (List<Text>, Text?) {
   }
 
   (rest[..count], line.text_from(5 + count + 1))
+}
+
+// The first run of letters that tells of help or a mistake. `text` has to be in lower case.
+fn word_for_help_or_mistake(text: [u8]) -> Text? {
+  claim (result is not none) == has_telling_run(text)
+
+  var start = 0
+  while start < text.size {
+    end = text.skip(start, letters)
+    run = text[start..end]
+    if run is "prompted" | "assisted" | "failure" | "critical" { return run.utf8_lossy() }
+    start = end + 1
+  }
+
+  none
 }
 
 // An attempt that has lost the line break before it would pass for part of a note or a comment. One
