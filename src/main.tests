@@ -940,3 +940,111 @@ test "longer words, a date in a note and entries that are commented out are let 
     """
   expect_answer(plain_school, log_text, CommandResult { stdout })
 }
+
+test "successes toward earning a maneuver expire after its lapse-days" with scenarios {
+  school_text = """
+    conditions dark
+    maneuver junction
+      successes 2
+      seen-in dark
+      lapse-days 30
+    maneuver parking
+      successes 2
+      lapse-days 30
+    maneuver merging
+      successes 3
+      lapse-days 30
+    maneuver reversing
+      successes 3
+      lapse-days 20
+    maneuver mirrors
+      successes 2
+    """
+  log_text = """
+    2020-01-04 18:00 junction success unaided dark
+    2020-01-04 18:10 junction success prompted dark
+    2020-01-04 18:20 mirrors success unaided
+    2027-01-04 09:00 parking success unaided
+    2027-01-04 09:10 merging success unaided
+    2027-01-04 09:20 merging success unaided
+    2027-01-04 09:30 reversing success unaided
+    2027-01-20 09:00 reversing success unaided
+    2027-01-20 09:10 reversing failure unaided
+    2027-02-03 23:59 parking success unaided
+    2027-02-04 09:00 junction success unaided
+    2027-02-04 09:10 mirrors success unaided
+    """
+  stdout = """
+    As of 2027-02-04
+    Can do without help: parking, mirrors
+
+    junction: practicing
+      Successes that count: 1 (needs 2)
+      Still to be seen in: dark
+      Successes that don't count: 1 with help, 1 expired
+
+    parking: independent
+      Earned on 2027-02-03 23:59, with 2 successes
+      Good through 2027-03-05
+
+    merging: practicing
+      Successes that count: 0 (needs 3)
+      Successes that don't count: 2 expired
+
+    reversing: practicing
+      Successes that count: 1 (needs 3)
+      Successes that don't count: 1 canceled by a failure
+
+    mirrors: independent
+      Earned on 2027-02-04 09:10, with 2 successes
+
+    """
+  expect_answer(school_text, log_text, CommandResult { stdout }, "--on 2027-02-04")
+}
+
+test "a refresher success expires, and so does one that's waiting for a prerequisite"
+    with scenarios {
+  school_text = """
+    maneuver mirrors
+      successes 2
+      lapse-days 30
+    maneuver junction
+      successes 2
+      builds-on mirrors
+      lapse-days 60
+    maneuver parking
+      successes 2
+      lapse-days 30
+    """
+  log_text = """
+    2027-01-04 09:00 mirrors success unaided
+    2027-01-04 09:10 mirrors success unaided
+    2027-01-04 09:20 junction success unaided
+    2027-01-04 09:30 parking success unaided
+    2027-01-04 09:40 parking success unaided
+    2027-03-01 09:00 mirrors success unaided
+    2027-03-01 09:10 parking success unaided
+    2027-03-31 23:59 parking success unaided
+    2027-04-01 00:00 mirrors success unaided
+    """
+  stdout = """
+    As of 2027-04-01
+    Can do without help: parking
+
+    mirrors: lapsed
+      Earned on 2027-01-04 09:10, with 2 successes
+      Lapsed on 2027-02-04, through lack of practice
+      Refresher successes: 1 (needs 2)
+
+    junction: practicing
+      Waiting for: mirrors
+      Successes that count: 0 (needs 2)
+      Successes that don't count: 1 expired
+
+    parking: independent
+      Earned on 2027-01-04 09:40, with 2 successes
+      Good through 2027-04-30
+
+    """
+  expect_answer(school_text, log_text, CommandResult { stdout }, "--on 2027-04-01")
+}
