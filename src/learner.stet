@@ -338,6 +338,12 @@ pub fn Learner.record(edit self, attempt: Attempt) -> Effect {
   claim every id in 0..maneuvers.size { @is_only_lost_fairly(before, attempt, id) }
   claim every id in 0..maneuvers.size { @gains_nothing_above_a_lapse(before, id) }
 
+  // After a gap of more than a maneuver's `lapse_days`, nothing from before it helps to earn or
+  // restore that maneuver.
+  claim every id in 0..maneuvers.size {
+    if succeeds and result != :repeated { @owes_nothing_to_stale_successes(before, attempt, id) }
+  }
+
   id = @curriculum.id_of(attempt.maneuver)
   @curriculum.check_conditions(attempt.conditions)
 
@@ -745,6 +751,30 @@ pub spec fn Learner.gains_nothing_above_a_lapse(self, before: Learner, id: Maneu
   every root, beneath in @skills {
     if beneath.stage == :lapsed and root != id and rests_on(@curriculum.maneuvers, id, root) {
       not has_gained(@skills[id], before.skills[id])
+    }
+  }
+}
+
+// Whether, by `day`, more than a maneuver's `lapse_days` have passed since the day `last`.
+pub spec fn is_stale(maneuver: Maneuver, last: Day?, day: Int) -> Bool {
+  maneuver.lapse_days is some(limit) and last is some(then) and day >= then + limit + 1
+}
+
+// If a maneuver had yet to be earned or restored, and its own last clean success is stale, one
+// attempt can't do that. Only that attempt can be left counting toward it.
+pub spec fn Learner.owes_nothing_to_stale_successes(
+  self,
+  before: Learner,
+  attempt: Attempt,
+  id: ManeuverId,
+) -> Bool {
+  (was, now) = (before.skills[id], @skills[id])
+  if not can_lapse(was)
+      and is_stale(before.curriculum.maneuvers[id], before.practiced[id], day_of(attempt.at)) {
+    if was.stage == :lapsed {
+      now.lapse is some(lapse) and (lapse.refresher is none or lapse.refresher == attempt.at)
+    } else {
+      not has_earned(now) and every success in now.evidence.successes { success == attempt }
     }
   }
 }

@@ -66,6 +66,15 @@ fn Model.is_clean(self, seen: Seen) -> Bool {
     and seen.is_ready(@rule(seen.attempt.maneuver))
 }
 
+// Whether, on `day`, the maneuver's own last clean success in `past` is too old for the successes
+// toward earning or restoring it to count.
+fn Model.has_expired(self, rule: Rule, past: [Seen], day: Int) -> Bool {
+  limit = rule.lapse_days else return false
+  last = past.last_where(seen => seen.attempt.maneuver == rule.name and @is_clean(seen))
+    else return false
+  day >= day_number(last.attempt.at) + limit + 1
+}
+
 // The lapse that the observations `past` lead to by `day`, if nothing else comes first.
 fn Model.lack_of_practice(self, rule: Rule, past: [Seen], day: Int) -> Lapse? {
   limit = try rule.lapse_days
@@ -94,6 +103,10 @@ fn Model.lapse(self, rule: Rule, earned: Int, day: Int) -> Lapse? {
     if at <= earned { continue }
     lapse = lapse else @lack_of_practice(rule, @log[..at], day_number(seen.attempt.at))
     if seen.attempt.maneuver != rule.name { continue }
+    if lapse is some(held) and @has_expired(rule, @log[..at], day_number(seen.attempt.at)) {
+      lapse = Lapse { ..held, refresher: none }
+    }
+
     lapse = match lapse {
       none => @nth_failure(rule, @log[..at + 1])
       some(held) if seen.attempt.outcome == :failure => Lapse { ..held, refresher: none }
@@ -101,6 +114,10 @@ fn Model.lapse(self, rule: Rule, earned: Int, day: Int) -> Lapse? {
       some(held) if held.refresher is none => Lapse { ..held, refresher: seen.attempt.at }
       some(_) => none
     }
+  }
+
+  if lapse is some(held) and @has_expired(rule, @log, day) {
+    return Lapse { ..held, refresher: none }
   }
 
   lapse else @lack_of_practice(rule, @log, day)
@@ -139,6 +156,7 @@ fn Model.own_standing(self, name: Str, day: Int) -> Standing {
   for at in (fault else -1) + 1..@log.size {
     seen = @log[at]
     if seen.attempt.maneuver != name { continue }
+    if @has_expired(rule, @log[..at], day_number(seen.attempt.at)) { counted.clear() }
     if seen.attempt.outcome == :failure {
       _ = counted.pop()
     } else if seen.attempt.help == :unaided and seen.is_ready(rule) {
@@ -153,6 +171,7 @@ fn Model.own_standing(self, name: Str, day: Int) -> Standing {
     }
   }
 
+  if @has_expired(rule, @log, day) { counted.clear() }
   stage: Stage = match @log.last_where(seen => seen.attempt.maneuver == name)?.attempt.outcome {
     none => if @introduced.has(name) { :introduced } else { :not_introduced }
     some(:critical) => :introduced

@@ -87,24 +87,36 @@ fn progress(model: Model, rule: Rule) -> List<Text> {
 
 fn not_counted(model: Model, rule: Rule) -> List<Text> {
   name = rule.name
-  var helped = 0, early = 0, canceled = 0, lost = 0
+  var helped = 0, early = 0, canceled = 0, lost = 0, expired = 0
+
+  // What's gone between one observation and the next has expired.
+  var left = 0
   for seen in model.log {
     was = seen.before[name]
-    if model.is_hit(name, seen) { lost += was.successes.size }
+    expired += left - was.successes.size
+    left = was.successes.size
+    if model.is_hit(name, seen) { lost += replace(edit left, 0) }
     if seen.attempt.maneuver != name or was.is_earned() { continue }
     match seen.attempt.outcome {
       :success if seen.attempt.help != :unaided => helped += 1
       :success if not seen.is_ready(rule) => early += 1
-      :failure if not was.successes.is_empty() => canceled += 1
+      :success => left += 1
+      :failure if not was.successes.is_empty() => {
+        canceled += 1
+        left -= 1
+      }
       else => {}
     }
   }
+
+  expired += left - model.standing(name).successes.size
 
   var reasons = List<Text>()
   if helped > 0 { reasons.push("{helped} with help") }
   if early > 0 { reasons.push("{early} ahead of a prerequisite") }
   if canceled > 0 { reasons.push("{canceled} canceled by a failure") }
   if lost > 0 { reasons.push("{lost} lost to a critical fault") }
+  if expired > 0 { reasons.push("{expired} expired") }
   if reasons.is_empty() { [] } else { ["Successes that don't count: {reasons.join(", ")}"] }
 }
 
