@@ -28,6 +28,7 @@ None.
 14. No word in a note is ever taken as a condition.
 15. A note is only shown with the maneuver and time that it was written for.
 16. No attempt is silently lost by running on from a note's or a comment's text.
+17. An expired success never helps to earn or restore a maneuver.
 
 ## Other rules
 - A success ahead of a prerequisite doesn't count, and isn't saved for later.
@@ -54,10 +55,12 @@ None.
   and a `#` straight after one is refused.
 - The report keeps the curriculum's order, except that prerequisites written below a maneuver are
   moved ahead of it, in the order that its `builds-on` lists them.
-- A clean success keeps up what's beneath its maneuver, even if a failure or a critical fault at that
-  maneuver later takes the success away.
+- A clean success keeps up what's beneath its maneuver, even if it later expires, or a failure or a
+  critical fault at that maneuver takes it away.
 - A lapse keeps its first day and cause until the maneuver is restored, whatever limit is met meanwhile.
-- A first refresher success doesn't expire, and is kept if something beneath it lapses.
+- A first refresher success is kept if something beneath it lapses, until it expires.
+- Expired successes stay tallied as expired, even after a critical fault or once the maneuver is earned.
+  A fault beneath a maneuver whose successes have all expired isn't said to set it back.
 - A restored maneuver keeps its "Earned on" line, and its count of failures since then.
 - A lapse through lack of practice isn't an attempt, so it has no line in `--history`.
 - A limit is read as `successes` is, so `+30` and `030` are 30.

@@ -48,7 +48,7 @@ An earned maneuver is **lapsed** by whichever of its limits it meets first, if i
 
 Earned maneuvers above it are **on hold**, unless they've lapsed too. Neither stage is independent. One
 that's on hold returns once all beneath it are independent, but its own limits keep running meanwhile.
-Unearned maneuvers above it keep their successes, and wait.
+Unearned maneuvers above it wait, and keep their successes unless those expire.
 
 Two clean successes at a lapsed maneuver, in any conditions, **restore** it. An ordinary failure
 between them cancels the first.
@@ -71,6 +71,16 @@ parking: independent
   Earned on 2027-01-04 09:50, with 2 successes
   Good through 2027-02-18
 ```
+
+### Expiry
+If a maneuver has `lapse-days N`, and its own last clean success was on day D, even one that was later
+canceled, then at the start of day D + N + 1:
+- If it isn't earned, all its successes that count **expire**, along with the conditions that they
+  covered. It stays practicing. They're tallied last under "Successes that don't count", as `2 expired`.
+- If it's lapsed, any refresher success expires, and is in no tally. The lapse keeps its day and cause.
+
+Those days run even while it waits for a prerequisite. Expiry has no row in `--history`. Without
+`lapse-days` of its own, a maneuver's successes never expire.
 
 ## The files
 In both, words are separated by spaces or commas. A `#` starts a comment if it begins the line, or
@@ -182,10 +192,10 @@ A day is a number, which comes from `day_of` (in UTC) or a date's `day_number`, 
 one.
 
 `Learner.good_through` gives each maneuver's last good day. `Learner.skill` gives a maneuver's stage,
-evidence and lapse, and `Learner.waiting_for` and `Skill.missing_conditions` say what it still needs.
-For text, there are `curriculum_file.read`, `lesson_log.replay`, `report.standings` and
-`report.history`. Notes belong to a replay and not to a `Learner`: each of its steps has a `note`, and
-`Replay.latest_notes` gives each maneuver's latest.
+evidence, lapse and number of expired successes, and `Learner.waiting_for` and
+`Skill.missing_conditions` say what it still needs. For text, there are `curriculum_file.read`,
+`lesson_log.replay`, `report.standings` and `report.history`. Notes belong to a replay and not to a
+`Learner`: each of its steps has a `note`, and `Replay.latest_notes` gives each maneuver's latest.
 
 ## What's proved
 One maneuver is *beneath* another if the other builds on it, directly or through others.

@@ -244,7 +244,7 @@ pub fn Learner.as_of(take self, day: Day) -> Learner {
   later
 }
 
-// Lapses each maneuver whose days have run out by the start of `day`.
+// Lapses each maneuver whose days have run out by the start of `day`, or expires its successes.
 fn Learner.advance_to(edit self, day: Day) {
   claim fails == (old @today is some(today) and day < today)
   claim if fails { identical(self, old self) } else { @has_aged_from(old self, day) }
@@ -253,12 +253,14 @@ fn Learner.advance_to(edit self, day: Day) {
   @today = day
   if day <= (@safe_through else day) { return }
 
+  // Successes expire by their maneuver's own last clean success, but the same deadlines serve,
+  // since nothing above a maneuver has a clean success while it's still to be earned or restored.
   deadlines = practice.deadlines(@curriculum, @practiced)
   @safe_through = expire_overdue(edit @skills, deadlines, day)
   update_holds(edit @skills, @curriculum, first: 0)
 }
 
-// Lapses the skills whose deadlines are before `today`, and returns the soonest that's still to
+// Expires the skills whose deadlines are before `today`, and returns the soonest that's still to
 // come.
 fn expire_overdue(edit skills: [Skill], deadlines: [Day?], today: Day) -> Day? {
   require skills.size == deadlines.size

@@ -392,9 +392,12 @@ test "a maneuver lapses by whichever limit it meets first" {
   expect late.as_of(99).skill("mirrors").lapse == Lapse { day: 11, cause: :lack_of_practice }
 }
 
-test "a refresher success doesn't expire, and the days start again from the second" {
+test "a refresher success expires, and the days start again from the one that restores" {
   var learner = aging_learner()
   expect learner.record(seen(11 * minutes_per_day, "mirrors")) == :refreshing
+  expect learner.as_of(21).skill("mirrors") == learner.skill("mirrors")
+  expect learner.as_of(22).skill("mirrors") == aging_learner().as_of(11).skill("mirrors")
+  expect learner.record(seen(40 * minutes_per_day, "mirrors")) == :refreshing
   expect learner.record(seen(50 * minutes_per_day, "mirrors")) == :restored
   expect learner.stages() == [:independent, :lapsed, :not_introduced]
   expect learner.as_of(99).skills.map(skill => skill.lapse?.day) == [61, 21, none]
@@ -406,4 +409,42 @@ test "an attempt that's refused doesn't move the day on" {
     "fog",
   ])) fails curriculum.Problem.unknown_condition("fog")
   expect learner.record(seen(minutes_per_day, "mirrors")) == :still_independent
+}
+
+test "a refresher success expires after a lapse through failures too" {
+  var learner = aging_learner()
+  expect learner.record(seen(4, "mirrors", :failure)) == :lapsed
+  expect learner.record(seen(5, "mirrors")) == :refreshing
+  expect learner.as_of(11).skill("mirrors").lapse == Lapse { day: 0, cause: :failures }
+}
+
+test "without lapse-days of its own, a maneuver's successes never expire" {
+  var school = Curriculum.new([])
+  school.add("mirrors", 2, lapse_days: 10)
+  school.add("junction", 2, builds_on: ["mirrors"], lapse_failures: 1)
+  school.add("merging", 2, builds_on: ["mirrors"])
+
+  var learner = Learner.new(school)
+  learner.earn("mirrors", from: 0)
+  learner.earn("junction", from: 2)
+  expect learner.record(seen(4, "junction", :failure)) == :lapsed
+  expect learner.record(seen(5, "junction")) == :refreshing
+  expect learner.record(seen(6, "merging")) == :counted
+  expect learner.as_of(5000).skills[1..] == learner.skills[1..]
+}
+
+test "a critical fault takes no successes that have expired, and leaves their tally" {
+  var school = Curriculum.new([])
+  school.add("mirrors", 2)
+  school.add("junction", 2, builds_on: ["mirrors"], lapse_days: 10)
+
+  var learner = Learner.new(school)
+  learner.earn("mirrors", from: 0)
+  expect learner.record(seen(2, "junction")) == :counted
+  expect learner.record(seen(11 * minutes_per_day, "mirrors", :critical)) == :demoted([])
+  expect learner.skill("junction") == Skill { stage: :practicing, expired: 1 }
+
+  fault = seen(12 * minutes_per_day, "junction", :critical)
+  _ = learner.record(fault)
+  expect learner.skill("junction") == Skill { stage: :introduced, setback: fault, expired: 1 }
 }

@@ -569,8 +569,8 @@ test "a critical fault wipes a lapse and its refresher success" with scenarios {
 
     mirrors: practicing
       Set back by the critical fault in mirrors on 2027-03-01 09:10
-      Successes that count: 2 (needs 3)
-      Successes that don't count: 3 lost to a critical fault
+      Successes that count: 0 (needs 3)
+      Successes that don't count: 3 lost to a critical fault, 2 expired
 
     junction: practicing
       Set back by the critical fault in mirrors on 2027-03-01 09:10

@@ -328,6 +328,12 @@ fn expect_same_standings(model: Model, real: Learner) {
 data Reach {
   worst_loss: Int = 0,  // The most maneuvers that one attempt took independence from.
   effects: List<Effect> = [],
+  expired: Int = 0,
+  expired_refreshers: Int = 0,
+}
+
+fn refreshers(learner: Learner) -> Int {
+  learner.skills.count(skill => skill.lapse?.refresher is not none)
 }
 
 fn compare_with_model(seed: u64, has_limits: Bool = false) -> Reach {
@@ -344,6 +350,7 @@ fn compare_with_model(seed: u64, has_limits: Bool = false) -> Reach {
     now = now + 1m * rng.below(3)  // Some attempts tie.
     if has_limits { now = after_a_break(edit rng, now) }
     were_independent = real.independent_maneuvers().size
+    reach.expired_refreshers += refreshers(real) - refreshers(real.as_of(day_number(now)))
     match model.random_entry(edit rng, now) {
       :introduction(name) => {
         model.introduced.push(name)
@@ -358,6 +365,7 @@ fn compare_with_model(seed: u64, has_limits: Bool = false) -> Reach {
     reach.worst_loss = max(reach.worst_loss, were_independent - real.independent_maneuvers().size)
   }
 
+  reach.expired = real.skills.sum(skill => skill.expired)
   expect real.good_through() == model.rules.map(rule => model.good_through(rule.name))
   for _ in 0..=max_lapse_days {
     model.today += 1
@@ -381,12 +389,16 @@ test "the library agrees with the model in a school with limits" (seed: u64) {
   _ = compare_with_model(seed, has_limits: true)
 }
 
-test "the random lessons get far enough to lapse, hold and restore maneuvers" {
-  var effects = List<Effect>()
+test "the random lessons get far enough to lapse, hold and restore maneuvers, and expire successes" {
+  var reaches = List<Reach>()
   for seed in 0..30 {
-    effects.append(compare_with_model(u64(seed), has_limits: true).effects)
+    reaches.push(compare_with_model(u64(seed), has_limits: true))
   }
 
+  expect reaches.sum(reach => reach.expired) >= 10
+  expect reaches.sum(reach => reach.expired_refreshers) >= 10
+
+  effects = reaches.flat_map(reach => reach.effects)
   for kind in [Effect.lapsed, :still_lapsed, :still_on_hold, :refreshing, :restored] {
     expect effects.count(effect => effect == kind) >= 10
   }

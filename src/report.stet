@@ -106,11 +106,13 @@ fn waiting(learner: Learner, id: ManeuverId) -> Text? {
 fn left_out(skill: Skill, steps: [Step]) -> List<Text> {
   once_counted = steps.count(step => step.effect is :counted | :earned)
   canceled = steps.count(step => step.effect is :canceled(_))
+  lost = once_counted - canceled - skill.expired - skill.evidence.successes.size
   reasons = [
     (steps.count(step => step.effect == :helped), "with help"),
     (steps.count(step => step.effect == :too_early), "ahead of a prerequisite"),
     (canceled, "canceled by a failure"),
-    (once_counted - canceled - skill.evidence.successes.size, "lost to a critical fault"),
+    (lost, "lost to a critical fault"),
+    (skill.expired, "expired"),
   ]
     .filter(((count, _)) => count > 0)
     .map(((count, reason)) => "{count} {reason}")

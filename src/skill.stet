@@ -28,6 +28,7 @@ pub data Skill {
   setback: Attempt? = none,  // The critical fault that it has yet to recover from.
   failures: Size = 0,        // Those that count toward the maneuver's `lapse_failures`.
   lapse: Lapse? = none,
+  expired: Size = 0,  // How many successes toward earning it have ever expired.
 }
 
 // What an attempt did to the learner's standing.
@@ -120,10 +121,17 @@ pub fn Skill.stumble(edit self, maneuver: Maneuver, attempt: Attempt) -> Effect 
   :canceled(success.at)
 }
 
-// The maneuver's days ran out at the start of `day`. That lapses it, if it's earned and hasn't
-// lapsed already.
+// The maneuver's days ran out at the start of `day`. That lapses it, or else costs it the successes
+// toward restoring or earning it.
 pub fn Skill.expire(edit self, day: Day) {
-  if @stage is :independent | :on_hold { @lapse_on(day, :lack_of_practice) }
+  if @stage is :independent | :on_hold {
+    @lapse_on(day, :lack_of_practice)
+  } else if edit @lapse is some(lapse) {
+    lapse.refresher = none
+  } else if not @evidence.successes.is_empty() {
+    @expired += @evidence.successes.size
+    @evidence = Evidence.new()
+  }
 }
 
 // The effect of an attempt that leaves an earned maneuver at its stage.
@@ -141,13 +149,13 @@ fn Skill.lapse_on(edit self, day: Day, cause: Cause) {
 
 // A critical fault at this very maneuver means that it has to be learned again from the start.
 pub fn Skill.start_over(edit self, fault: Attempt) {
-  self = Skill { stage: :introduced, setback: fault }
+  self = Skill { stage: :introduced, setback: fault, expired: @expired }
 }
 
 // A critical fault at something that this maneuver builds on costs it its successes, and with them
 // its independence or its lapse. Returns false if it had none to lose.
 pub fn Skill.lose_support(edit self, fault: Attempt) -> Bool {
   if @evidence.successes.is_empty() { return false }
-  self = Skill { stage: :practicing, setback: fault }
+  self = Skill { stage: :practicing, setback: fault, expired: @expired }
   true
 }
