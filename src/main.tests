@@ -1048,3 +1048,41 @@ test "a refresher success expires, and so does one that's waiting for a prerequi
     """
   expect_answer(school_text, log_text, CommandResult { stdout }, "--on 2027-04-01")
 }
+
+test "help shows in the history and the report once a maneuver is earned" with scenarios {
+  school_text = "maneuver mirrors\n  successes 2\n  lapse-failures 1\n"
+  log_text = """
+    2027-01-03 09:00 mirrors success prompted
+    2027-01-04 09:00 mirrors success unaided
+    2027-01-04 09:10 mirrors success unaided
+    2027-01-05 09:00 mirrors success assisted note took the wheel
+    2027-01-05 09:00 mirrors success assisted
+    2027-01-05 09:10 mirrors success unaided
+    2027-01-05 09:20 mirrors failure assisted
+    2027-01-05 09:30 mirrors success prompted
+    """
+  stdout = """
+    line 1  2027-01-03 09:00  mirrors  success  doesn't count: help was given
+    line 2  2027-01-04 09:00  mirrors  success  counts
+    line 3  2027-01-04 09:10  mirrors  success  counts, and earns independence
+    line 4  2027-01-05 09:00  mirrors  success  still independent (help was given)  took the wheel
+    line 5  2027-01-05 09:00  mirrors  success  ignored: already entered
+    line 6  2027-01-05 09:10  mirrors  success  still independent
+    line 7  2027-01-05 09:20  mirrors  failure  one failure too many: lapses
+    line 8  2027-01-05 09:30  mirrors  success  still lapsed (help was given)
+
+    Can do without help: nothing yet
+
+    mirrors: lapsed
+      Earned on 2027-01-04 09:10, with 2 successes
+      Lapsed on 2027-01-05, through failures
+      Refresher successes: 0 (needs 2)
+      Ordinary failures since then: 1
+      Successes with help since then: 2
+      Successes that don't count: 1 with help
+      Ignored as already entered: line 5
+      Latest note (2027-01-05 09:00): took the wheel
+
+    """
+  expect_answer(school_text, log_text, CommandResult { stdout }, "--history")
+}
