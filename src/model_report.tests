@@ -43,6 +43,10 @@ pub fn expected_standings(model: Model, order: [Text], logged: [Logged]) -> Text
   text
 }
 
+fn needed_help(attempt: Attempt) -> Bool {
+  attempt.outcome == :success and attempt.help is :prompted | :assisted
+}
+
 fn progress(model: Model, rule: Rule) -> List<Text> {
   standing = model.standing(rule.name)
   count = standing.successes.size
@@ -70,6 +74,14 @@ fn progress(model: Model, rule: Rule) -> List<Text> {
     })
 
     if failures > 0 { lines.push("Ordinary failures since then: {failures}") }
+
+    var helped = 0
+    for seen in reverse model.log {
+      if not seen.before[rule.name].is_earned() { break }
+      if seen.attempt.maneuver == rule.name and needed_help(seen.attempt) { helped += 1 }
+    }
+
+    if helped > 0 { lines.push("Successes with help since then: {helped}") }
     return lines
   }
 
@@ -122,7 +134,7 @@ fn not_counted(model: Model, rule: Rule) -> List<Text> {
 
 // One row of the history, with single spaces between its words.
 pub fn expected_row(entry: Logged, order: [Text]) -> Text {
-  did: Text = match entry.effect {
+  var did: Text = match entry.effect {
     :counted => "counts"
     :earned => "counts, and earns independence"
     :helped => "doesn't count: help was given"
@@ -142,7 +154,12 @@ pub fn expected_row(entry: Logged, order: [Text]) -> Text {
     :repeated => "ignored: already entered"
   }
 
+  // Whatever its effect, a success that's recorded with help has to say so.
   attempt = entry.attempt
+  if needed_help(attempt) and entry.effect != :repeated and not did.contains("help was given") {
+    did.add(" (help was given)")
+  }
+
   row = "line {entry.line} {short_time(attempt.at)} {attempt.maneuver} {attempt.outcome.name} {did}"
   if entry.note is some(note) { "{row} {note.words().list().join(" ")}" } else { row }
 }
