@@ -1,7 +1,10 @@
 # Notes
 
 ## Open questions about the spec
-None.
+**Should `--history` mark help at a maneuver that was earned, but has been set back since?** The ticket
+asks for ` (help was given)` on the successes with help since "Earned on", and a critical fault removes
+or moves that date. Those rows are marked too, since they would otherwise look unaided. They're in none
+of the report's counts.
 
 ## Rules that must always hold
 1. Nobody is called independent at a maneuver without the school's number of successes at it, which

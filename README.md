@@ -37,6 +37,9 @@ file that can't be read, and 3 if the report can't be written.
   through others, drop to practicing if they were earned. All of them lose every success and any
   lapse, and each has to be earned again, prerequisites first. Nothing else changes.
 - Failures and critical faults cost the same with help as without.
+- A **success with help** doesn't change an earned maneuver's standing, but it's shown, even if the
+  maneuver is lapsed or on hold. The report counts those since "Earned on", without ignored repeats, as
+  in `Successes with help since then: 20`. In `--history`, each has ` (help was given)` after its effect.
 - An observation is **one maneuver at one time**. If it's entered again, it's ignored, and if the two
   entries disagree, the second is refused.
 

@@ -435,6 +435,7 @@ test "a lapse through failures needs no day" with scenarios {
       Lapsed on 2027-01-07, through failures
       Refresher successes: 1 (needs 2)
       Ordinary failures since then: 4
+      Successes with help since then: 1
 
     junction: on hold
       Earned on 2027-01-06 09:20, with 2 successes
@@ -634,6 +635,7 @@ test "a maneuver is good through the first deadline in it or beneath it" with sc
       Earned on 2027-01-04 09:50, with 2 successes
       Lapsed on 2027-02-19, through lack of practice
       Refresher successes: 0 (needs 2)
+      Successes with help since then: 1
 
     """
   expect_answer(school_text, log_text, CommandResult { stdout }, "--on 2027-02-19")

@@ -77,7 +77,17 @@ fn earned(learner: Learner, id: ManeuverId, steps: [Step], good_through: Day?) -
   })
 
   if failures > 0 { lines.push("Ordinary failures since then: {failures}") }
+
+  helped = steps.count(step => is_helped_once_earned(step) and step.attempt.at > last.at)
+  if helped > 0 { lines.push("Successes with help since then: {helped}") }
   lines
+}
+
+// Whether the step is a success with help at an earned maneuver, whose effect doesn't tell of that.
+fn is_helped_once_earned(step: Step) -> Bool {
+  step.attempt.outcome == :success
+    and step.attempt.help != :unaided
+    and step.effect is :still_independent | :still_on_hold | :still_lapsed
 }
 
 fn needs(learner: Learner, id: ManeuverId) -> List<Text> {
@@ -134,12 +144,13 @@ fn left_out(skill: Skill, steps: [Step]) -> List<Text> {
 pub fn history(replay: Replay) -> Text {
   rows = replay.steps.map(step => {
     attempt = step.attempt
+    help = if is_helped_once_earned(step) { " (help was given)" } else { "" }
     row: List<Text> = [
       "line {step.line}",
       when(attempt.at),
       attempt.maneuver,
       attempt.outcome.name,
-      effect_text(step.effect),
+      effect_text(step.effect) + help,
     ]
     row
   })

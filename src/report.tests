@@ -133,6 +133,7 @@ test "a maneuver that's lapsed or on hold is tallied as an independent one is" {
       Lapsed on 2027-01-06, through failures
       Refresher successes: 0 (needs 2)
       Ordinary failures since then: 3
+      Successes with help since then: 1
 
     hill-start: on hold
       Earned on 2027-01-04 09:03, with 2 successes
@@ -154,7 +155,7 @@ test "the history says which attempts lapse a maneuver, refresh it and restore i
     line 5   2027-01-05 09:00  clutch      failure  still independent
     line 6   2027-01-06 09:00  clutch      failure  one failure too many: lapses
     line 7   2027-01-07 09:00  clutch      failure  still lapsed
-    line 8   2027-01-07 09:01  clutch      success  still lapsed
+    line 8   2027-01-07 09:01  clutch      success  still lapsed (help was given)
     line 9   2027-01-07 09:02  hill-start  success  still on hold
     line 10  2027-01-07 09:03  hill-start  failure  still on hold
     line 11  2027-01-08 09:00  clutch      success  counts toward refreshing it
@@ -185,4 +186,18 @@ test "the history ends each row with its own note, even an ignored repeat's" {
 
     """
   expect standings(replayed(log)).contains("  Latest note (2027-01-04 09:00): forgot,  twice\n")
+}
+
+test "help from before a maneuver was earned back is in the history, but not in the count" {
+  again = replayed("""
+    2027-01-04 09:00 clutch success unaided
+    2027-01-04 09:01 clutch success unaided
+    2027-01-04 09:02 clutch success assisted
+    2027-01-04 09:03 clutch critical unaided
+    2027-01-04 09:04 clutch success unaided
+    2027-01-04 09:05 clutch success unaided
+    2027-01-04 09:06 clutch success prompted
+    """)
+  expect history(again).count("still independent (help was given)\n") == 2
+  expect standings(again).contains("  Successes with help since then: 1\n")
 }
