@@ -1088,3 +1088,12 @@ test "help shows in the history and the report once a maneuver is earned" with s
     """
   expect_answer(school_text, log_text, CommandResult { stdout }, "--history")
 }
+
+test "a misspelled limit is refused with the names of the limits" with scenarios {
+  message = "expected successes, lapse-days or lapse-failures and a number, or builds-on or seen-in and names"
+  expect_answer(
+    "maneuver mirrors\n  successes 2\n  lapse-day 2\n",
+    "",
+    refusal("school", 3, message),
+  )
+}
