@@ -1,4 +1,6 @@
+import random
 import ./curriculum { Maneuver }
+import ./model_files { random_sample }
 
 fn complaint(text: Str) -> Text {
   _ = read(text) catch bad { return "{bad.number}: {bad.message.unquoted()}" }
@@ -103,4 +105,16 @@ test "a second limit of one kind is refused, even if it's the same" {
 test "a limit belongs under a maneuver" {
   expect complaint("lapse-days 30\nmaneuver a\nsuccesses 2")
     == "1: expected conditions or maneuver, and then a name"
+}
+
+test "whichever requirement is misspelled, the refusal offers its keyword" (seed: u64) {
+  var rng = random.new(seed)
+  school = random_sample(edit rng, has_limits: true).school
+  for line in lines.read(school.join("\n")) {
+    keyword = line.words[0]
+    if keyword is "conditions" | "maneuver" { continue }
+    dropped = rng.below(keyword.size)
+    slip = keyword[..dropped] + keyword[dropped + 1..]
+    expect complaint("maneuver a\n{slip} {line.text_from(1)}").contains(keyword)
+  }
 }
