@@ -187,7 +187,9 @@ fn Draft.add_requirement(edit self, line: Line) {
     ["seen-in", _, ..] => @seen_in.extend(line.words[1..])
     ["lapse-days", ..] => @lapse_days = @read_limit(line, @lapse_days)
     ["lapse-failures", ..] => @lapse_failures = @read_limit(line, @lapse_failures)
-    else => fail line.bad("expected successes and a number, or builds-on or seen-in and names")
+    else => fail line.bad(
+      "expected successes, lapse-days or lapse-failures and a number, or builds-on or seen-in and names"
+    )
   }
 }
 

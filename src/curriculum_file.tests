@@ -38,7 +38,7 @@ test "a line that can't be read is named" {
   expect complaint("maneuver a\nsuccesses 2\nsuccesses 3")
     == "3: the maneuver a already has its successes"
   expect complaint("maneuver a\n{each("needs 2", "builds-on", "successes 2 3")}")
-    == "2: expected successes and a number, or builds-on or seen-in and names"
+    == "2: expected successes, lapse-days or lapse-failures and a number, or builds-on or seen-in and names"
 }
 
 test "a # inside a word is refused in its turn" {
