@@ -217,7 +217,11 @@ These hold of a `Learner`, for any curriculum and any sequence of attempts and d
 - Nothing is earned or refreshed, or gains a success toward either, while a maneuver beneath it is
   lapsed.
 - A maneuver lapses, is refreshed and is restored just as described above, and a lapse has the right
-  day and cause. The days that pass do nothing but lapse maneuvers and put others on hold.
+  day and cause.
+- Successes expire just as described above, and `Skill.expired` counts those that were toward earning
+  the maneuver. The days that pass do nothing else but lapse maneuvers and put others on hold.
+- An expired success never counts again, toward earning or restoring a maneuver. So after a gap of more
+  than its `lapse-days`, one success can do neither.
 - With no further attempts, a maneuver is independent through the day that `good_through` gives, and
   never after it. If an independent one has no such day, time alone never takes it away.
 - A critical fault demotes as described above, and leaves every other maneuver as it was.
@@ -242,8 +246,8 @@ These hold of any **curriculum file** that's accepted:
 - All that's listed under a maneuver is required of it.
 
 These hold of any **lesson log** that's accepted:
-- No introduction is passed over. Every other line is recorded as an attempt, just as it's written.
-  The learner's history is those attempts, in order, without the repeats.
+- No introduction is passed over. Every other line with words outside a comment is recorded as an
+  attempt, just as it's written. The learner's history is those attempts, in order, without the repeats.
 - No critical fault is skipped: whatever counts toward its maneuver, or one above it, is later.
 - Each success that counts is on a line that says `success unaided`.
 - A line with the word `prompted`, `assisted`, `failure` or `critical` after its maneuver never counts
@@ -253,7 +257,8 @@ These hold of any **lesson log** that's accepted:
 - `latest_notes` gives each maneuver's last note on a recorded attempt, if it has one, and no others.
   Each comes with the maneuver and time of the line that it was written on.
 - If a day is given, the standings are for that day, and no attempt is later.
-- Following what the replay says that each attempt did gives just the successes that count.
+- Following what the replay says that each attempt did, and letting successes expire as the days pass,
+  gives just the successes that count.
 
 The command prints no report if its curriculum or its log is refused.
 
@@ -277,8 +282,8 @@ The rest is only tested:
   code that looks for those limits.
 - **That the command passes on the whole of both files and the day,** and exits with the right code.
 - **All that the command prints,** including the "Can do without help" line, each maneuver's stage,
-  the dates of "Lapsed on" and "Good through", where each note is shown, and the `--history` list.
-  The proofs are about the library's answers, and not the text made from them.
+  the dates of "Lapsed on" and "Good through", the tallies, where each note is shown, and the
+  `--history` list. The proofs are about the library's answers, and not the text made from them.
 - **The finer points of a replay:** which attempts it says earned, lapsed, refreshed or restored a
   maneuver, why it says that a success doesn't count, and that it introduces no maneuver that the log
   doesn't mention.

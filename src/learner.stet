@@ -45,16 +45,22 @@ pub type Learner {
   claim every skill in @skills { (skill.stage == :lapsed) == (skill.lapse is not none) }
   claim every id in 0..@skills.size { is_held_rightly(@skills, @curriculum.maneuvers, id) }
 
-  // One that isn't lapsed is within both of its limits.
+  // One that isn't lapsed is within both of its limits, and no success is kept past its days.
   claim every id, skill in @skills {
     (can_lapse(skill) or skill.failures == 0)
       and if @curriculum.maneuvers[id].lapse_failures is some(limit) { skill.failures < limit }
   }
 
   claim every id, skill in @skills {
-    if can_lapse(skill) and @curriculum.maneuvers[id].lapse_days is not none {
+    if (can_lapse(skill) or can_expire(skill))
+        and @curriculum.maneuvers[id].lapse_days is not none {
       @safe_through is some(safe) and is_kept_up(@curriculum.maneuvers, @practiced, id, safe)
     }
+  }
+
+  // While a maneuver has successes that could expire, nothing above it was practiced later than it.
+  claim every id, skill in @skills {
+    if can_expire(skill) { is_practiced_last(@curriculum.maneuvers, @practiced, id) }
   }
 
   claim if @safe_through is some(safe) { @today is some(today) and today <= safe }
@@ -73,6 +79,11 @@ pub type Learner {
 
   // No observation counts twice.
   claim every skill in @skills { are_in_strict_order(skill.evidence.successes) }
+
+  // No more successes have counted than there were attempts, so the tally can't overflow.
+  claim every skill in @skills {
+    skill.expired + skill.evidence.successes.size <= @history.size
+  }
 
   // Nothing counts toward a maneuver unless its prerequisites are earned.
   claim every id, skill in @skills {
@@ -131,7 +142,10 @@ pub fn Learner.new(take curriculum: Curriculum) -> Learner {
   claim result.history.is_empty() and result.latest is none and result.today is none
   claim every last in result.practiced { last is none }
   claim every skill in result.skills {
-    skill.stage == :not_introduced and skill.evidence.successes.is_empty() and skill.setback is none
+    skill.stage == :not_introduced
+      and skill.evidence.successes.is_empty()
+      and skill.setback is none
+      and skill.expired == 0
   }
 
   count = curriculum.maneuvers.size
@@ -268,6 +282,8 @@ fn expire_overdue(edit skills: [Skill], deadlines: [Day?], today: Day) -> Day? {
     if can_lapse(was) and deadlines[id] is some(last) and last < today {
       is_lapsed_from(skills[id], was)
         and skills[id].lapse == Lapse { day: last + 1, cause: :lack_of_practice }
+    } else if can_expire(was) and deadlines[id] is some(last) and last < today {
+      is_expired_from(skills[id], was)
     } else {
       identical(skills[id], was)
     }
@@ -322,12 +338,9 @@ pub fn Learner.record(edit self, attempt: Attempt) -> Effect {
     }
   }
 
-  // The days that pass cost no successes, and undo no introduction.
-  claim every id, was in before.skills {
-    if succeeds {
-      @skills[id].evidence.successes
-        == left_after(was.evidence.successes, maneuvers[id].name, attempt, result)
-    }
+  // The days that pass cost only the successes that expire, and undo no introduction.
+  claim every id in 0..maneuvers.size {
+    if succeeds and result != :repeated { @is_accounted_for(before, attempt, result, id) }
   }
 
   claim every id, was in before.skills {
@@ -359,10 +372,7 @@ pub fn Learner.record(edit self, attempt: Attempt) -> Effect {
   @advance_to(day_of(attempt.at))
   spec morning = self
   effect = @apply(id, attempt)
-  prove every other, was in before.skills {
-    @skills[other].evidence.successes
-      == left_after(was.evidence.successes, maneuvers[other].name, attempt, effect)
-  } by {
+  prove every other in 0..maneuvers.size { @is_accounted_for(before, attempt, effect, other) } by {
     effect_accounts_for_successes(self, morning, before, id, attempt, effect, other)
   }
 
@@ -376,6 +386,12 @@ pub fn Learner.record(edit self, attempt: Attempt) -> Effect {
 
   prove every other in 0..maneuvers.size { @gains_nothing_above_a_lapse(before, other) } by {
     a_lapse_stops_gains(self, morning, before, id, attempt, other)
+  }
+
+  prove every other in 0..maneuvers.size {
+    @owes_nothing_to_stale_successes(before, attempt, other)
+  } by {
+    stale_successes_are_gone(self, morning, before, id, attempt, other)
   }
 
   effect
@@ -393,6 +409,7 @@ fn Learner.apply(edit self, id: ManeuverId, attempt: Attempt) -> Effect {
 
   // A success that's about to count can't tie with a fault at or beneath its maneuver.
   proof faults_are_past(self, id, attempt.at)
+  proof support_goes_all_the_way_down(self, id)
   @history[(id, attempt.at)] = attempt
   @latest = attempt.at
   if attempt.outcome == :success and attempt.help == :unaided and is_ready {
@@ -482,6 +499,23 @@ pub spec fn can_lapse(skill: Skill) -> Bool {
   skill.stage == :independent or skill.stage == :on_hold
 }
 
+// Whether the skill has any success toward restoring it, or toward earning it.
+pub spec fn can_expire(skill: Skill) -> Bool {
+  if can_lapse(skill) { return false }
+  if skill.lapse is some(lapse) {
+    lapse.refresher is not none
+  } else {
+    not skill.evidence.successes.is_empty()
+  }
+}
+
+// Whether the maneuver has had a clean success, and none above it has had one on a later day.
+pub spec fn is_practiced_last(maneuvers: [Maneuver], practiced: [Day?], id: Size) -> Bool {
+  id < practiced.size and practiced[id] is some(own) and every above, last in practiced {
+    if rests_on(maneuvers, above, id) and last is some(day) { day <= own }
+  }
+}
+
 pub spec fn has_support(skills: [Skill], maneuver: Maneuver) -> Bool {
   every other in maneuver.prerequisites {
     other < skills.size and skills[other].stage == :independent
@@ -506,6 +540,17 @@ pub spec fn is_lapsed_from(after: Skill, before: Skill) -> Bool {
   identical(after, Skill { ..before, stage: :lapsed, failures: 0, lapse: after.lapse })
     and after.lapse is some(lapse)
     and lapse.refresher is none
+}
+
+// Whether the skill has lost just its refresher success, or else just the successes that counted.
+pub spec fn is_expired_from(after: Skill, before: Skill) -> Bool {
+  if before.lapse is some(lapse) {
+    return identical(after, Skill { ..before, lapse: Lapse { ..lapse, refresher: none } })
+  }
+
+  identical(after, Skill { ..before, evidence: after.evidence, expired: after.expired })
+    and after.evidence.successes.is_empty()
+    and after.expired == before.expired + before.evidence.successes.size
 }
 
 // Whether the skill has come any nearer to being earned or restored.
@@ -539,6 +584,8 @@ pub spec fn Learner.has_aged_from(self, before: Learner, day: Day) -> Bool {
           and lapse.cause == :lack_of_practice
           and is_kept_up(maneuvers, before.practiced, id, lapse.day - 1)
           and not is_kept_up(maneuvers, before.practiced, id, lapse.day)
+      } else if can_expire(was) and is_stale(maneuvers[id], before.practiced[id], day) {
+        is_expired_from(@skills[id], was)
       } else {
         differs_only_in_hold(@skills[id], was)
       }
@@ -590,6 +637,7 @@ pub spec fn Learner.follows(self, before: Learner, own: ManeuverId, attempt: Att
             @skills[id].stage == :practicing and @skills[id].setback == was.setback
           }
           and @skills[id].failures == 0
+          and @skills[id].expired == was.expired
       } else if attempt.outcome != :critical
           and @skills[own].stage != before.skills[own].stage
           and has_earned(before.skills[own]) {
@@ -645,6 +693,7 @@ pub spec fn is_set_back(after: Skill, before: Skill, fault: Attempt, is_at_fault
     and after.setback == fault
     and after.lapse is none
     and after.failures == 0
+    and after.expired == before.expired
     and after.stage == if is_at_fault { :introduced } else { :practicing }
 }
 
@@ -711,6 +760,46 @@ pub spec fn left_after(
   }
 }
 
+// The day of a maneuver's last clean success, or none if it's earned. Its successes expire from it.
+pub spec fn Learner.last_counted(self, id: ManeuverId) -> Day? {
+  if has_earned(@skills[id]) { none } else { @practiced[id] }
+}
+
+// That day, going by nothing but what an attempt is said to do.
+pub spec fn last_counted_after(
+  before: Day?,
+  maneuver: Str,
+  attempt: Attempt,
+  effect: Effect,
+) -> Day? {
+  match effect {
+    :counted if attempt.maneuver == maneuver => day_of(attempt.at)
+    :earned if attempt.maneuver == maneuver => none
+    else => before
+  }
+}
+
+// Whether expiry and then `effect` explain all that a new attempt did to a maneuver's successes.
+pub spec fn Learner.is_accounted_for(
+  self,
+  before: Learner,
+  attempt: Attempt,
+  effect: Effect,
+  id: ManeuverId,
+) -> Bool {
+  maneuver = before.curriculum.maneuvers[id]
+  last = before.last_counted(id)
+  had = unexpired(before.skills[id].evidence.successes, maneuver, last, day_of(attempt.at))
+  has = @skills[id].evidence.successes
+  has == left_after(had, maneuver.name, attempt, effect)
+    and (has.is_empty()
+      or @last_counted(id) == last_counted_after(last, maneuver.name, attempt, effect))
+}
+
+pub spec fn unexpired(successes: [Attempt], maneuver: Maneuver, last: Day?, day: Int) -> [Attempt] {
+  if is_stale(maneuver, last, day) { [] } else { successes }
+}
+
 // Independence is won by an unaided success at that very maneuver, or at a lapsed one beneath it
 // that had it on hold.
 pub spec fn Learner.is_only_won_fairly(
@@ -773,8 +862,8 @@ pub spec fn Learner.owes_nothing_to_stale_successes(
   (was, now) = (before.skills[id], @skills[id])
   if not can_lapse(was)
       and is_stale(before.curriculum.maneuvers[id], before.practiced[id], day_of(attempt.at)) {
-    if was.stage == :lapsed {
-      now.lapse is some(lapse) and (lapse.refresher is none or lapse.refresher == attempt.at)
+    if was.stage == :lapsed and now.lapse is some(lapse) {
+      lapse.refresher is none or lapse.refresher == attempt.at
     } else {
       not has_earned(now) and every success in now.evidence.successes { success == attempt }
     }
@@ -868,11 +957,25 @@ proof fn effect_accounts_for_successes(
   require after.is_told_by(effect, morning, own, attempt)
 
   spec had = before.skills[id].evidence.successes
-  spec name = before.curriculum.maneuvers[id].name
-  claim after.skills[id].evidence.successes == left_after(had, name, attempt, effect)
+  spec maneuver = before.curriculum.maneuvers[id]
+  claim after.is_accounted_for(before, attempt, effect, id)
 
-  prove morning.skills[id].evidence.successes == had
-  prove (name == attempt.maneuver) == (id == own)
+  prove morning.skills[id].evidence.successes
+    == unexpired(had, maneuver, before.last_counted(id), day_of(attempt.at))
+  prove morning.last_counted(id) == before.last_counted(id)
+  prove (maneuver.name == attempt.maneuver) == (id == own)
+}
+
+proof fn stale_successes_are_gone(
+  after: Learner,
+  morning: Learner,
+  before: Learner,
+  own: ManeuverId,
+  attempt: Attempt,
+  id: ManeuverId,
+) {
+  require id < before.skills.size, is_step(after, morning, before, own, attempt)
+  claim after.owes_nothing_to_stale_successes(before, attempt, id)
 }
 
 proof fn wins_are_fair(
@@ -959,6 +1062,23 @@ proof fn faults_are_past(learner: Learner, id: ManeuverId, now: Moment) {
   prove every skill in learner.skills {
     if skill.stage == :independent {
       skill.evidence.successes.size > 0 and skill.evidence.successes[0].at <= now
+    }
+  }
+}
+
+// All beneath a clean success is independent, so none of it has successes that could expire.
+proof fn support_goes_all_the_way_down(learner: Learner, id: ManeuverId) {
+  require id < learner.skills.size
+
+  spec maneuvers = learner.curriculum.maneuvers
+  claim every root, beneath in learner.skills {
+    if has_support(learner.skills, maneuvers[id]) and root != id and rests_on(maneuvers, id, root) {
+      beneath.stage == :independent
+    }
+  } by {
+    if maneuvers[id].prerequisites.first_where(next => rests_on(maneuvers, next, root))
+        is some(next) {
+      independence_goes_all_the_way_down(learner, next, root)
     }
   }
 }

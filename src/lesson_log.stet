@@ -2,9 +2,11 @@
 import system
 import time
 import ./attempt { Attempt, Help, Outcome }
-import ./curriculum { Curriculum, Problem, rests_on }
-import ./day { day_of }
-import ./learner { Learner, Refusal, is_same_observation, left_after }
+import ./curriculum { Curriculum, Maneuver, Problem, rests_on }
+import ./day { Day, day_of }
+import ./learner {
+  Learner, Refusal, is_same_observation, last_counted_after, left_after, unexpired,
+}
 import ./lines { BadLine, Line }
 import ./skill { Effect, Skill }
 
@@ -27,10 +29,9 @@ pub type Replay {
   // That leaves out only the repeats of what's there.
   claim every step in @steps { has_recorded(@learner, step.attempt) }
 
-  // Someone who follows the steps' effects ends up with just the successes that count.
-  claim every id, skill in @learner.skills {
-    skill.evidence.successes == left_by(@steps, @learner.curriculum.maneuvers[id].name)
-  }
+  // Someone who follows the steps' effects, and lets successes expire between them, ends up with
+  // just the successes that count.
+  claim every id in 0..@learner.skills.size { is_explained_by(@steps, @learner, id) }
 
 const letters = ascii_set_where(byte => byte.is_letter())
 
@@ -151,6 +152,7 @@ pub fn replay(take school: Curriculum, log: Str, on: time.Date? = none) -> Repla
   prove every line in written {
     if tells_of_help_or_mistake(line) { not has_counted(replayed.learner, line) }
   } by {
+    prove is_attempt(line)
     only_plain_successes_count(replayed, written.filter(other => is_attempt(other)), line)
   }
 
@@ -452,10 +454,36 @@ pub spec fn has_counted(learner: Learner, line: Line) -> Bool {
   }
 }
 
-// The successes that count toward a maneuver, going by nothing but what the steps say they did.
-pub spec fn left_by(steps: [Step], maneuver: Str) -> [Attempt] {
+// Whether the steps, and the days since, give just the successes that count toward a maneuver.
+pub spec fn is_explained_by(steps: [Step], learner: Learner, id: Size) -> Bool {
+  maneuver = learner.curriculum.maneuvers[id]
+  successes = learner.skills[id].evidence.successes
+  today = learner.today else return steps.is_empty() and successes.is_empty()
+  last = last_counted_by(steps, maneuver.name)
+  successes == unexpired(left_by(steps, maneuver), maneuver, last, today)
+    and (successes.is_empty() or learner.last_counted(id) == last)
+}
+
+// The successes that count toward a maneuver straight after the steps, going by nothing but their
+// days and what they say they did.
+pub spec fn left_by(steps: [Step], maneuver: Maneuver) -> [Attempt] {
   step = steps.last() else return []
-  left_after(left_by(steps[..steps.size - 1], maneuver), maneuver, step.attempt, step.effect)
+  earlier = steps[..steps.size - 1]
+  left = left_by(earlier, maneuver)
+  if step.effect == :repeated { return left }
+  had = unexpired(left, maneuver, last_counted_by(earlier, maneuver.name), day_of(step.attempt.at))
+  left_after(had, maneuver.name, step.attempt, step.effect)
+}
+
+// The day of the last step that counted toward a maneuver, or none if that step earned it.
+pub spec fn last_counted_by(steps: [Step], maneuver: Str) -> Day? {
+  step = try steps.last()
+  last_counted_after(
+    last_counted_by(steps[..steps.size - 1], maneuver),
+    maneuver,
+    step.attempt,
+    step.effect,
+  )
 }
 
 proof fn fault_is_heeded(replayed: Replay, written: [Line], fault: Line) {
@@ -480,8 +508,24 @@ proof fn only_plain_successes_count(replayed: Replay, written: [Line], line: Lin
     attempt = replayed.steps[at].attempt
     prove has_recorded(replayed.learner, attempt)
     prove every condition in attempt.conditions { not curriculum.is_reserved(condition) }
+    prove every word in line.words {
+      if word is "prompted" | "assisted" | "failure" | "critical" {
+        has_telling_run(word.lower_ascii())
+      }
+    } by {
+      exact_word_is_a_run(word)
+    }
+
     prove attempt.outcome != :success or attempt.help != :unaided
   }
+}
+
+proof fn exact_word_is_a_run(word: Str) {
+  require word is "prompted" | "assisted" | "failure" | "critical"
+  claim has_telling_run(word.lower_ascii())
+
+  prove word.lower_ascii() == word
+  prove is_run_of_letters(word, 0, word.size)
 }
 
 proof fn success_is_written(replayed: Replay, written: [Line], skill: Skill, success: Attempt) {
