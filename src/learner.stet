@@ -427,6 +427,15 @@ fn Learner.apply(edit self, id: ManeuverId, attempt: Attempt) -> Effect {
   }
 
   if effect is :lapsed | :restored { update_holds(edit @skills, @curriculum, first: id + 1) }
+
+  // Said here because the search for it is slow otherwise.
+  prove every other, skill in @skills {
+    every success in skill.evidence.successes {
+      (old @skills)[other].evidence.successes.has(success)
+        or (other == id and success == attempt and is_ready and attempt.outcome == :success)
+    }
+  }
+
   effect
 }
 

@@ -185,6 +185,8 @@ fn Replay.record(edit self, line: Int, attempt: Attempt, take note: Text?) {
 
   // Said here because the search for it is slow otherwise.
   prove @learner.history.values() == if effect == :repeated { had } else { had + [attempt] }
+  prove has_recorded(@learner, attempt)
+  prove every step in @steps { has_recorded(@learner, step.attempt) }
   @steps.push(Step { line, attempt, note, effect })
 }
 
