@@ -72,3 +72,19 @@ awk 'BEGIN {
 expect_count 100000 'counts  first$'
 expect_count 99999 '^  Latest note (.*): second, at m[0-9]*$'
 expect_count 1 '^  Latest note (2027-01-03 07:33:21): missed a cyclist$'
+
+# A fault that runs on from a comment of 200,000 words, at the end of that log, is found.
+awk 'BEGIN { printf "#"; for (i = 0; i < 50000; i++) printf " 2027-01-04 at m1 failure" }' >> log
+echo '2027-01-05 10:00 m1 critical assisted' >> log
+status=0
+"$PROGRAM" chain log > out 2>&1 || status=$?
+[ "$status" = 1 ] || { echo "expected to exit with 1, but got $status"; exit 1; }
+expect_count 1 'line 200002: the attempt at 2027-01-05 10:00 comes after other text'
+
+# The 200,000 successes by day all expire together.
+echo '  lapse-days 30' >> school
+"$PROGRAM" --on 2027-02-02 school once > out
+expect_count 1 'Successes that count: 200000 (needs 2)$'
+"$PROGRAM" --on 2027-02-03 school once > out
+expect_count 1 "Successes that don't count: 200000 expired$"
+expect_count 1 'Still to be seen in: dark, rain$'
