@@ -25,7 +25,7 @@ fn read_slowly(text: Str) -> List<Line> {
 
     if not word.is_empty() { words.push(replace(edit word, "")) }
     if is_break {
-      if not words.is_empty() {
+      if is_comment or not words.is_empty() {
         lines.push(Line { number, words: replace(edit words, []), text: whole })
       }
 
@@ -66,8 +66,11 @@ test "every short text is read as the plain reader reads it" {
       text => ["a", "é", " ", "\t", ",", "#", "\r", "\n", "\u{2028}"].map(c => text + c)
     )
     for text in texts {
-      expect read(text) == read_slowly(text)
-      for line in read(text) {
+      lines = read_slowly(text)
+      expect read_with_comments(text) == lines
+      expect read(text) == lines.filter(line => not line.words.is_empty())
+      for line in lines {
+        expect line.all_words() == line.text.replace(",", " ").words().list()
         for first in 0..line.words.size {
           expect line.text_from(first) == cut_slowly(line.text, first)
         }
