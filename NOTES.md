@@ -75,3 +75,5 @@ of the report's counts.
   as U+FFFD, so that a note can't control the terminal.
 - In `--history`, a note comes two spaces after its row's last word, and isn't lined up in a column.
 - A line with an attempt that runs on, and with another mistake too, is refused for the other one.
+- A log doesn't name its learner, so two learners' logs that are joined are taken as one's.
+- The whole log is judged by the curriculum as it is now, so a new requirement reaches back.

@@ -75,6 +75,8 @@ None found.
 ### For the owner to decide
 Each was seen, and follows from a ticket, README.md or NOTES.md. All but 3 and 6 could leave a learner
 called independent who shouldn't be.
+
+The owner has since decided them all. 1, 2 and 4 are fixed, and the rest stay as they're built.
 1. **Should a note be able to swallow a critical fault?** If two logs are joined by `cat`, and the
    first ends in a note with no final line break, the second one's first entry joins that note:
 
@@ -126,7 +128,9 @@ None found.
 
 ### For the owner to decide
 Each was seen, and follows from a ticket, README.md or NOTES.md. The first four could leave a learner
-called independent who shouldn't be. The second review's seven questions are still open too.
+called independent who shouldn't be.
+
+The owner has since decided them all. 1 and 2 are fixed, and the rest stay as they're built.
 1. **Should `lapse-days` also expire the successes toward earning a maneuver?** They never expire, so
    a worse record can get a better standing. With `successes 2` and `lapse-days 30`, and
    `--on 2027-01-04`, this log leaves junction lapsed:
