@@ -525,9 +525,6 @@ proof fn only_plain_successes_count(replayed: Replay, written: [Line], line: Lin
 proof fn exact_word_is_a_run(word: Str) {
   require word is "prompted" | "assisted" | "failure" | "critical"
   claim has_telling_run(word.lower_ascii())
-
-  prove word.lower_ascii() == word
-  prove is_run_of_letters(word, 0, word.size)
 }
 
 proof fn success_is_written(replayed: Replay, written: [Line], skill: Skill, success: Attempt) {
