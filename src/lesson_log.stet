@@ -156,6 +156,11 @@ pub fn replay(take school: Curriculum, log: Str, on: time.Date? = none) -> Repla
     only_plain_successes_count(replayed, written.filter(other => is_attempt(other)), line)
   }
 
+  // Said here because the search for it is slow otherwise.
+  prove every step in replayed.steps {
+    any line in written { line.number == step.line and says(line, step.attempt) }
+  }
+
   replayed
 }
 
