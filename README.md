@@ -40,6 +40,7 @@ file that can't be read, and 3 if the report can't be written.
 - A **success with help** doesn't change an earned maneuver's standing, but it's shown, even if the
   maneuver is lapsed or on hold. The report counts those since "Earned on", without ignored repeats, as
   in `Successes with help since then: 20`. In `--history`, each has ` (help was given)` after its effect.
+  A row is marked if its maneuver was earned at the time, even if a critical fault has since set it back.
 - An observation is **one maneuver at one time**. If it's entered again, it's ignored, and if the two
   entries disagree, the second is refused.
 
