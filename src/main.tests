@@ -5,14 +5,42 @@ import ./attempt { Attempt }
 import ./model_files { pick, random_sample, saved }
 import ./model_report { Logged, date_text, expected_row, expected_standings, short_time }
 
-const school: [u8] = embed "../examples/school.txt"
-const lessons: [u8] = embed "../examples/lessons.txt"
+const example_school: [u8] = embed "../examples/school.txt"
+const example_lessons: [u8] = embed "../examples/lessons.txt"
 
-fn with_tool(scene: fn()) {
+// A curriculum whose maneuvers each need two successes, and nothing else.
+fn basic_school(maneuvers: [Str]) -> Text {
+  maneuvers.map(name => "maneuver {name}\n  successes 2\n").join("")
+}
+
+// Runs `scene` on a machine that has these two files, as "school" and "lessons".
+fn with_files(school_text: [u8], log_text: [u8], scene: fn()) {
   scenarios.run(main, autostart: false, () => {
-    write_file("school", school)
-    write_file("lessons", lessons)
+    write_file("school", school_text)
+    write_file("lessons", log_text)
     scene()
+  })
+}
+
+fn with_example(scene: fn()) { with_files(example_school, example_lessons, scene) }
+
+// Runs the command on these two files.
+fn expect_answer(school_text: Str, log_text: Str, expected: CommandResult, options: Str = "") {
+  with_files(school_text, log_text, () => {
+    expect run_command("{options} school lessons") == expected
+  })
+}
+
+fn refusal(file: Str, line: Int, message: Str) -> CommandResult {
+  CommandResult { exit_code: 1, stderr: "skills: {file}, line {line}: {message}\n" }
+}
+
+// Expects that line to be refused, with any message, and no history or report to be printed.
+fn expect_refusal(school_text: [u8], log_text: [u8], file: Str, line: Int) {
+  with_files(school_text, log_text, () => {
+    refused = run_command("--history school lessons")
+    expect (refused.exit_code, refused.stdout) == (1, "")
+    expect refused.stderr.starts_with("skills: {file}, line {line}: ")
   })
 }
 
@@ -48,13 +76,13 @@ test "the example's report" with scenarios {
       Successes that don't count: 2 lost to a critical fault
 
     """
-  with_tool(() => {
+  with_example(() => {
     expect run_command("school lessons") == CommandResult { stdout: expected }
   })
 }
 
 test "--history lists the attempts ahead of the same report" with scenarios {
-  with_tool(() => {
+  with_example(() => {
     output = run_command("--history school lessons").stdout
     expect output.starts_with(
       "line 4   2027-01-02 09:05  moving-off  failure   no success to cancel\n"
@@ -64,8 +92,8 @@ test "--history lists the attempts ahead of the same report" with scenarios {
 }
 
 test "a mistake in either file is named, and no standing is printed" with scenarios {
-  with_tool(() => {
-    write_file("typo", concat([lessons, "2027-01-05 10:30 hillstart critical unaided\n"]))
+  with_example(() => {
+    write_file("typo", concat([example_lessons, "2027-01-05 10:30 hillstart critical unaided\n"]))
     expect run_command("school typo") == CommandResult {
       exit_code: 1,
       stderr: "skills: typo, line 23: the curriculum has no maneuver called hillstart\n",
@@ -79,7 +107,7 @@ test "a mistake in either file is named, and no standing is printed" with scenar
 }
 
 test "a file that can't be read, or a wrong command line, exits with 2" with scenarios {
-  with_tool(() => {
+  with_example(() => {
     expect run_command("school x")
       == CommandResult { exit_code: 2, stderr: "skills: \"x\": no such file or folder\n" }
     expect run_command("school").exit_code == 2
@@ -87,7 +115,7 @@ test "a file that can't be read, or a wrong command line, exits with 2" with sce
 }
 
 test "a report that can't be written exits with 3" with scenarios {
-  with_tool(() => {
+  with_example(() => {
     process = start_command("school lessons")
     process.close_output()
     expect process.wait_for_exit(1m) == 3
@@ -101,9 +129,7 @@ fn expect_models_report(seed: u64, has_limits: Bool) {
   today = date_text(sample.model.today)
   (on, as_of) = if has_limits { ("--on {today}", "As of {today}\n") } else { ("", "") }
   standings = as_of + expected_standings(sample.model, sample.order, sample.logged)
-  with_tool(() => {
-    write_file("school", school_text)
-    write_file("lessons", log_text)
+  with_files(school_text, log_text, () => {
     expect run_command("{on} school lessons") == CommandResult { stdout: standings }
 
     output = run_command("--history {on} school lessons").stdout
@@ -119,12 +145,6 @@ test "a random school's report and history are the model's" (seed: u64) with sce
 
 test "so are those of a school with limits, on a given day" (seed: u64) with scenarios {
   expect_models_report(seed, has_limits: true)
-}
-
-fn expect_refusal(file: Str, line: Int) {
-  refused = run_command("--history school lessons")
-  expect (refused.exit_code, refused.stdout) == (1, "")
-  expect refused.stderr.starts_with("skills: {file}, line {line}: ")
 }
 
 test "a mistyped fault anywhere in a log is named, and there's no report" (seed: u64)
@@ -151,14 +171,10 @@ test "a mistyped fault anywhere in a log is named, and there's no report" (seed:
     }
   }
 
-  mistake = mistakes[rng.below(mistakes.size)]
+  mistake = pick(edit rng, mistakes)
   school_text = saved(edit rng, sample.school)
   log_text = saved(edit rng, sample.log[..at] + [mistake] + sample.log[at..])
-  with_tool(() => {
-    write_file("school", school_text)
-    write_file("lessons", log_text)
-    expect_refusal("lessons", at + 1)
-  })
+  expect_refusal(school_text, log_text, "lessons", at + 1)
 }
 
 test "a mistyped requirement anywhere in a curriculum is named, and there's no report" (seed: u64)
@@ -168,36 +184,25 @@ test "a mistyped requirement anywhere in a curriculum is named, and there's no r
   mistakes: List<Text> = [
     "builds_on m0", "Seen-in dark", "seen-in", "dark", "conditions", "maneuver",
   ]
-  mistake = mistakes[rng.below(mistakes.size)]
+  mistake = pick(edit rng, mistakes)
   at = rng.between(0, lines.size)
   school_text = saved(edit rng, lines[..at] + [mistake] + lines[at..])
-  with_tool(() => {
-    write_file("school", school_text)
-    expect_refusal("school", at + 1)
-  })
+  expect_refusal(school_text, example_lessons, "school", at + 1)
 }
 
 test "a conditions line under a maneuver isn't taken for the school's, and passed over"
     with scenarios {
-  with_tool(() => {
-    write_file(
-      "school",
-      """
-        conditions dark rain
-        maneuver night-driving
-          successes 2
-          conditions dark
-        """,
-    )
-    write_file(
-      "lessons",
-      """
-        2027-01-04 09:00 night-driving success unaided
-        2027-01-04 09:10 night-driving success unaided
-        """,
-    )
-    expect_refusal("school", 4)
-  })
+  school_text = """
+    conditions dark rain
+    maneuver night-driving
+      successes 2
+      conditions dark
+    """
+  log_text = """
+    2027-01-04 09:00 night-driving success unaided
+    2027-01-04 09:10 night-driving success unaided
+    """
+  expect_refusal(school_text, log_text, "school", 4)
 }
 
 test "a conditions line anywhere below the first maneuver is named" (seed: u64) with scenarios {
@@ -206,26 +211,9 @@ test "a conditions line anywhere below the first maneuver is named" (seed: u64) 
   first = lines.find_where(line => line.contains("maneuver")) else panic("a school has a maneuver")
   at = rng.between(first + 1, lines.size)
   school_text = saved(edit rng, lines[..at] + ["conditions dark"] + lines[at..])
-  with_tool(() => {
-    write_file("school", school_text)
-    expect_refusal("school", at + 1)
-  })
+  expect_refusal(school_text, example_lessons, "school", at + 1)
 }
 
-// Runs the command on these two files.
-fn expect_answer(school_text: Str, log_text: Str, expected: CommandResult, options: Str = "") {
-  with_tool(() => {
-    write_file("school", school_text)
-    write_file("lessons", log_text)
-    expect run_command("{options} school lessons") == expected
-  })
-}
-
-fn refusal(file: Str, line: Int, message: Str) -> CommandResult {
-  CommandResult { exit_code: 1, stderr: "skills: {file}, line {line}: {message}\n" }
-}
-
-const junction_school = "maneuver junction\n  successes 2\n"
 const needs_space = "a comment needs a space before its #, and a name can't have one"
 
 test "a # inside a name doesn't drop the conditions after it" with scenarios {
@@ -247,7 +235,7 @@ test "a # at the end of a word is refused" with scenarios {
     2027-01-04 09:00 junction success unaided
     2027-01-04 09:10 junction success unaided# smooth
     """
-  expect_answer(junction_school, log_text, refusal("lessons", 2, needs_space))
+  expect_answer(basic_school(["junction"]), log_text, refusal("lessons", 2, needs_space))
 }
 
 test "a comment that's set off may hold any #" with scenarios {
@@ -311,12 +299,12 @@ test "help or a fault can't pass for a condition" with scenarios {
     2027-01-04 09:00 junction success unaided {word}
     2027-01-04 09:10 junction success unaided {word}
     """
-  school_text = "conditions dark {word}\n{junction_school}"
+  school_text = "conditions dark {word}\n" + basic_school(["junction"])
   expect_answer(school_text, log_text, refusal("school", 1, reserved(word)))
 }
 
 test "a condition with one of the log's words is refused at its own line" with scenarios {
-  school_text = "conditions dark\n\nconditions rain critical\n{junction_school}"
+  school_text = "conditions dark\n\nconditions rain critical\n" + basic_school(["junction"])
   expect_answer(school_text, "", refusal("school", 3, reserved("critical")))
 }
 
@@ -350,7 +338,7 @@ test "an attempt that's out of order names the one with the mistyped year" with 
     2027-01-05 09:10 junction critical unaided
     """
   message = "this attempt happened before the one on line 2, at 2072-01-04 09:10"
-  expect_answer(junction_school, log_text, refusal("lessons", 5, message))
+  expect_answer(basic_school(["junction"]), log_text, refusal("lessons", 5, message))
 }
 
 test "an entry that disagrees names the line where it was first entered" with scenarios {
@@ -362,7 +350,7 @@ test "an entry that disagrees names the line where it was first entered" with sc
     2027-01-04 09:00 junction success prompted
     """
   message = "line 2 says something else about this maneuver at this time"
-  expect_answer(junction_school, log_text, refusal("lessons", 5, message))
+  expect_answer(basic_school(["junction"]), log_text, refusal("lessons", 5, message))
 }
 
 // What's wrong with entering `slip` below the attempts `above`, which don't have the same entry.
@@ -446,7 +434,7 @@ test "a lapse through failures needs no day" with scenarios {
 }
 
 test "--on names its day just above the summary" with scenarios {
-  with_tool(() => {
+  with_example(() => {
     plain = run_command("school lessons").stdout
     dated = "As of 2027-01-05\n{plain}"
     expect run_command("--on 2027-01-05 school lessons") == CommandResult { stdout: dated }
@@ -465,12 +453,12 @@ test "the first attempt that's later than --on is refused, though an introductio
     """
   message = "this attempt is later than 2027-01-04, the day that was asked for"
   expected = refusal("lessons", 4, message)
-  expect_answer("maneuver mirrors\n  successes 2\n", log_text, expected, "--on 2027-01-04")
+  expect_answer(basic_school(["mirrors"]), log_text, expected, "--on 2027-01-04")
 }
 
 test "a bad day exits with 2, and names --on" with scenarios {
   bad = each("2027-02-29", "2027-1-5", "05/01/2027", "2027-01-05T09:00", "today", "")
-  with_tool(() => {
+  with_example(() => {
     refused = run_command("school lessons --on {bad}")
     expect (refused.exit_code, refused.stdout) == (2, "")
     expect refused.stderr.lines()[0].contains("--on")
@@ -483,38 +471,42 @@ test "a bad limit is named by its line" with scenarios {
   expect_answer(school_text, "", refusal("school", 3, message), "--on 2027-01-04")
 }
 
+// Everything here builds on mirrors, which lapses ten days before merging does.
+const lapsing_school = """
+  conditions dark
+  maneuver mirrors
+    successes 2
+    seen-in dark
+    lapse-days 30
+  maneuver junction
+    successes 2
+    builds-on mirrors
+  maneuver roundabout
+    successes 2
+    builds-on junction
+  maneuver merging
+    successes 2
+    builds-on mirrors
+    lapse-days 40
+  """
+
+// By the end of this log, mirrors has lapsed, and has one refresher success.
+const lapsing_log = """
+  2027-01-04 09:00 mirrors success unaided dark
+  2027-01-04 09:10 mirrors success unaided
+  2027-01-04 09:20 junction success unaided
+  2027-01-04 09:30 junction success unaided
+  2027-01-04 09:40 roundabout success unaided
+  2027-01-04 09:50 merging success unaided
+  2027-01-04 10:00 merging success unaided
+  2027-02-04 00:00 roundabout success unaided
+  2027-02-04 09:00 merging success unaided
+  2027-02-04 09:10 mirrors success unaided
+  2027-02-04 09:10 mirrors success unaided
+  """
+
 test "a maneuver lapses at the start of a day, and the days run on while it's on hold"
     with scenarios {
-  school_text = """
-    conditions dark
-    maneuver mirrors
-      successes 2
-      seen-in dark
-      lapse-days 30
-    maneuver junction
-      successes 2
-      builds-on mirrors
-    maneuver roundabout
-      successes 2
-      builds-on junction
-    maneuver merging
-      successes 2
-      builds-on mirrors
-      lapse-days 40
-    """
-  log_text = """
-    2027-01-04 09:00 mirrors success unaided dark
-    2027-01-04 09:10 mirrors success unaided
-    2027-01-04 09:20 junction success unaided
-    2027-01-04 09:30 junction success unaided
-    2027-01-04 09:40 roundabout success unaided
-    2027-01-04 09:50 merging success unaided
-    2027-01-04 10:00 merging success unaided
-    2027-02-04 00:00 roundabout success unaided
-    2027-02-04 09:00 merging success unaided
-    2027-02-04 09:10 mirrors success unaided
-    2027-02-04 09:10 mirrors success unaided
-    """
   stdout = """
     As of 2027-02-14
     Can do without help: nothing yet
@@ -541,7 +533,7 @@ test "a maneuver lapses at the start of a day, and the days run on while it's on
       Refresher successes: 0 (needs 2)
 
     """
-  expect_answer(school_text, log_text, CommandResult { stdout }, "--on 2027-02-14")
+  expect_answer(lapsing_school, lapsing_log, CommandResult { stdout }, "--on 2027-02-14")
 }
 
 test "a critical fault wipes a lapse and its refresher success" with scenarios {
@@ -642,35 +634,8 @@ test "a maneuver is good through the first deadline in it or beneath it" with sc
 }
 
 test "a restored maneuver brings back those on hold, but not those that lapsed" with scenarios {
-  school_text = """
-    conditions dark
-    maneuver mirrors
-      successes 2
-      seen-in dark
-      lapse-days 30
-    maneuver junction
-      successes 2
-      builds-on mirrors
-    maneuver roundabout
-      successes 2
-      builds-on junction
-    maneuver merging
-      successes 2
-      builds-on mirrors
-      lapse-days 40
-    """
   log_text = """
-    2027-01-04 09:00 mirrors success unaided dark
-    2027-01-04 09:10 mirrors success unaided
-    2027-01-04 09:20 junction success unaided
-    2027-01-04 09:30 junction success unaided
-    2027-01-04 09:40 roundabout success unaided
-    2027-01-04 09:50 merging success unaided
-    2027-01-04 10:00 merging success unaided
-    2027-02-04 00:00 roundabout success unaided
-    2027-02-04 09:00 merging success unaided
-    2027-02-04 09:10 mirrors success unaided
-    2027-02-04 09:10 mirrors success unaided
+    {lapsing_log}
     2027-02-15 09:00 merging success unaided
     2027-02-15 09:10 mirrors success unaided
     2027-02-15 09:20 roundabout success unaided
@@ -700,7 +665,7 @@ test "a restored maneuver brings back those on hold, but not those that lapsed" 
       Refresher successes: 1 (needs 2)
 
     """
-  expect_answer(school_text, log_text, CommandResult { stdout }, "--on 2027-02-15")
+  expect_answer(lapsing_school, log_text, CommandResult { stdout }, "--on 2027-02-15")
 }
 
 test "a maneuver can be good through a day that no log can name" with scenarios {
@@ -717,16 +682,14 @@ test "a maneuver can be good through a day that no log can name" with scenarios 
       Good through 10027-05-17
 
     """
-  school_text = "{junction_school}  lapse-days 9999\n"
+  school_text = "maneuver junction\n  successes 2\n  lapse-days 9999\n"
   expect_answer(school_text, log_text, CommandResult { stdout }, "--on 9999-12-31")
 }
 
 test "a condition can't be called note" with scenarios {
-  school_text = "conditions dark note\nmaneuver mirrors\n  successes 2\n"
+  school_text = "conditions dark note\n" + basic_school(["mirrors"])
   expect_answer(school_text, "", refusal("school", 1, reserved("note")))
 }
-
-const mirrors_school = "conditions dark traffic rain\nmaneuver mirrors\n  successes 2\n"
 
 test "an empty note, or one on an introduction, is refused at its line" with scenarios {
   (entry, message) = each(
@@ -737,7 +700,8 @@ test "an empty note, or one on an introduction, is refused at its line" with sce
     2027-01-04 09:00 mirrors success unaided note good
     2027-01-04 09:10 mirrors {entry}
     """
-  expect_answer(mirrors_school, log_text, refusal("lessons", 2, message))
+  school_text = "conditions dark traffic rain\n" + basic_school(["mirrors"])
+  expect_answer(school_text, log_text, refusal("lessons", 2, message))
 }
 
 test "the report ends a maneuver's part with its own latest note" with scenarios {
@@ -835,7 +799,8 @@ test "the note on an ignored repeat isn't the latest note" with scenarios {
       Latest note (2027-01-04 09:10): early and smooth
 
     """
-  expect_answer(mirrors_school, log_text, CommandResult { stdout })
+  school_text = "conditions dark traffic rain\n" + basic_school(["mirrors"])
+  expect_answer(school_text, log_text, CommandResult { stdout })
 }
 
 test "a maneuver can be called note, and shows its note when it's lapsed or on hold"
@@ -874,8 +839,6 @@ test "a maneuver can be called note, and shows its note when it's lapsed or on h
   expect_answer(school_text, log_text, CommandResult { stdout }, "--on 2027-02-04")
 }
 
-const plain_school = "maneuver mirrors\n  successes 2\nmaneuver junction\n  successes 2\n"
-
 fn runs_on(start: Str) -> Text {
   "the attempt at {start} comes after other text, so give it a line of its own"
 }
@@ -894,13 +857,14 @@ test "a critical fault that runs on from a note or a comment is refused" with sc
     {joined}
     {each("", "2027-01-05 10:10 junction success unaided")}
     """
-  expect_answer(plain_school, log_text, refusal("lessons", 3, runs_on(start)))
+  school_text = basic_school(["mirrors", "junction"])
+  expect_answer(school_text, log_text, refusal("lessons", 3, runs_on(start)))
 }
 
 test "a curriculum's comment may quote an attempt" with scenarios {
-  with_tool(() => {
+  with_example(() => {
     write_file("quoting", concat([
-      school,
+      example_school,
       "# added after 2027-01-05 10:00 mirrors critical assisted\n",
     ]))
     expect run_command("quoting lessons") == run_command("school lessons")
@@ -915,7 +879,8 @@ test "a capital or a full stop doesn't let a prompted attempt count" with scenar
     """
   message =
     "the note on an unaided success can't say prompted, so correct the entry or reword the note"
-  expect_answer(plain_school, log_text, refusal("lessons", 2, message))
+  school_text = basic_school(["mirrors", "junction"])
+  expect_answer(school_text, log_text, refusal("lessons", 2, message))
 }
 
 test "longer words, a date in a note and entries that are commented out are let through"
@@ -940,7 +905,8 @@ test "longer words, a date in a note and entries that are commented out are let 
       Latest note (2027-01-04 09:20): Prompted at the lights.
 
     """
-  expect_answer(plain_school, log_text, CommandResult { stdout })
+  school_text = basic_school(["mirrors", "junction"])
+  expect_answer(school_text, log_text, CommandResult { stdout })
 }
 
 test "successes toward earning a maneuver expire after its lapse-days" with scenarios {
