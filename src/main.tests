@@ -7,7 +7,7 @@ import ./model_files { pick, random_sample, saved }
 import ./model_report { Logged, date_text, expected_row, expected_standings, short_time }
 
 const example_school: [u8] = embed "../examples/school.txt"
-const example_lessons: [u8] = embed "../examples/lessons.txt"
+pub const example_lessons: [u8] = embed "../examples/lessons.txt"
 
 // A curriculum whose maneuvers each need two successes, and nothing else.
 pub fn basic_school(maneuvers: [Str]) -> Text {
@@ -37,7 +37,7 @@ pub fn refusal(file: Str, line: Int, message: Str) -> CommandResult {
 }
 
 // Expects that line to be refused, with any message, and no history or report to be printed.
-fn expect_refusal(school_text: [u8], log_text: [u8], file: Str, line: Int) {
+pub fn expect_refusal(school_text: [u8], log_text: [u8], file: Str, line: Int) {
   with_files(school_text, log_text, () => {
     refused = run_command("--history school lessons")
     expect (refused.exit_code, refused.stdout) == (1, "")
@@ -178,83 +178,6 @@ test "a mistyped fault anywhere in a log is named, and there's no report" (seed:
   expect_refusal(school_text, log_text, "lessons", at + 1)
 }
 
-test "a mistyped requirement anywhere in a curriculum is named, and there's no report" (seed: u64)
-    with scenarios {
-  var rng = random.new(seed)
-  lines = random_sample(edit rng).school
-  mistakes: List<Text> = [
-    "builds_on m0", "Seen-in dark", "seen-in", "dark", "conditions", "maneuver",
-  ]
-  mistake = pick(edit rng, mistakes)
-  at = rng.between(0, lines.size)
-  school_text = saved(edit rng, lines[..at] + [mistake] + lines[at..])
-  expect_refusal(school_text, example_lessons, "school", at + 1)
-}
-
-test "a conditions line under a maneuver isn't taken for the school's, and passed over"
-    with scenarios {
-  school_text = """
-    conditions dark rain
-    maneuver night-driving
-      successes 2
-      conditions dark
-    """
-  log_text = """
-    2027-01-04 09:00 night-driving success unaided
-    2027-01-04 09:10 night-driving success unaided
-    """
-  expect_refusal(school_text, log_text, "school", 4)
-}
-
-test "a conditions line anywhere below the first maneuver is named" (seed: u64) with scenarios {
-  var rng = random.new(seed)
-  lines = random_sample(edit rng).school
-  first = lines.find_where(line => line.contains("maneuver")) else panic("a school has a maneuver")
-  at = rng.between(first + 1, lines.size)
-  school_text = saved(edit rng, lines[..at] + ["conditions dark"] + lines[at..])
-  expect_refusal(school_text, example_lessons, "school", at + 1)
-}
-
-fn reserved(word: Str) -> Text {
-  "a condition can't be called {word}, since the log uses that word"
-}
-
-test "help or a fault can't pass for a condition" with scenarios {
-  word = each("prompted", "critical")
-  log_text = """
-    2027-01-04 09:00 junction success unaided {word}
-    2027-01-04 09:10 junction success unaided {word}
-    """
-  school_text = "conditions dark {word}\n" + basic_school(["junction"])
-  expect_answer(school_text, log_text, refusal("school", 1, reserved(word)))
-}
-
-test "a condition with one of the log's words is refused at its own line" with scenarios {
-  school_text = "conditions dark\n\nconditions rain critical\n" + basic_school(["junction"])
-  expect_answer(school_text, "", refusal("school", 3, reserved("critical")))
-}
-
-test "only the log's exact words are barred, and only for conditions" with scenarios {
-  school_text = """
-    conditions unprompted critical-junction
-    maneuver assisted
-      successes 2
-      seen-in critical-junction
-    """
-  log_text = """
-    2027-01-04 09:00 assisted success unaided unprompted
-    2027-01-04 09:10 assisted success unaided critical-junction
-    """
-  stdout = """
-    Can do without help: assisted
-
-    assisted: independent
-      Earned on 2027-01-04 09:10, with 2 successes
-
-    """
-  expect_answer(school_text, log_text, CommandResult { stdout })
-}
-
 test "an attempt that's out of order names the one with the mistyped year" with scenarios {
   log_text = """
     2027-01-04 09:00 junction success unaided
@@ -348,11 +271,6 @@ test "a bad day exits with 2, and names --on" with scenarios {
     expect (refused.exit_code, refused.stdout) == (2, "")
     expect refused.stderr.lines()[0].contains("--on")
   })
-}
-
-test "a condition can't be called note" with scenarios {
-  school_text = "conditions dark note\n" + basic_school(["mirrors"])
-  expect_answer(school_text, "", refusal("school", 1, reserved("note")))
 }
 
 fn runs_on(start: Str) -> Text {
