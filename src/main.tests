@@ -1,9 +1,6 @@
 // These tests run the real main on a simulated machine. Those here are on its options and exit
 // codes. The rest are in src/command/, in a file for each subject, and share the helpers below.
-import random
 import server/scenarios { CommandResult, run_command, start_command, write_file }
-import ./model_files { random_sample, saved }
-import ./model_report { date_text, expected_row, expected_standings }
 
 pub const example_school: [u8] = embed "../examples/school.txt"
 pub const example_lessons: [u8] = embed "../examples/lessons.txt"
@@ -14,7 +11,7 @@ pub fn basic_school(maneuvers: [Str]) -> Text {
 }
 
 // Runs `scene` on a machine that has these two files, as "school" and "lessons".
-fn with_files(school_text: [u8], log_text: [u8], scene: fn()) {
+pub fn with_files(school_text: [u8], log_text: [u8], scene: fn()) {
   scenarios.run(main, autostart: false, () => {
     write_file("school", school_text)
     write_file("lessons", log_text)
@@ -41,43 +38,6 @@ pub fn expect_refusal(school_text: [u8], log_text: [u8], file: Str, line: Int) {
     refused = run_command("--history school lessons")
     expect (refused.exit_code, refused.stdout) == (1, "")
     expect refused.stderr.starts_with("skills: {file}, line {line}: ")
-  })
-}
-
-test "the example's report" with scenarios {
-  expected = """
-    Can do without help: moving-off, hill-start
-
-    moving-off: independent
-      Earned on 2027-01-02 09:20, with 2 successes
-      Successes that don't count: 1 with help
-
-    mirrors: practicing
-      Set back by the critical fault in mirrors on 2027-01-05 10:00
-      Successes that count: 1 (needs 2)
-      Successes that don't count: 2 lost to a critical fault
-
-    hill-start: independent
-      Earned on 2027-01-03 16:10, with 2 successes
-      Ignored as already entered: line 12
-
-    junction: practicing
-      Set back by the critical fault in mirrors on 2027-01-05 10:00
-      Waiting for: mirrors
-      Successes that count: 0 (needs 3)
-      Still to be seen in: traffic
-      Successes that don't count: 1 ahead of a prerequisite, 3 lost to a critical fault
-
-    roundabout: practicing
-      Set back by the critical fault in mirrors on 2027-01-05 10:00
-      Waiting for: junction
-      Successes that count: 0 (needs 2)
-      Still to be seen in: traffic, dark
-      Successes that don't count: 2 lost to a critical fault
-
-    """
-  with_example(() => {
-    expect run_command("school lessons") == CommandResult { stdout: expected }
   })
 }
 
@@ -122,31 +82,6 @@ test "a report that can't be written exits with 3" with scenarios {
   })
 }
 
-fn expect_models_report(seed: u64, has_limits: Bool) {
-  var rng = random.new(seed)
-  sample = random_sample(edit rng, has_limits)
-  (school_text, log_text) = (saved(edit rng, sample.school), saved(edit rng, sample.log))
-  today = date_text(sample.model.today)
-  (on, as_of) = if has_limits { ("--on {today}", "As of {today}\n") } else { ("", "") }
-  standings = as_of + expected_standings(sample.model, sample.order, sample.logged)
-  with_files(school_text, log_text, () => {
-    expect run_command("{on} school lessons") == CommandResult { stdout: standings }
-
-    output = run_command("--history {on} school lessons").stdout
-    expect output.ends_with("\n{standings}")
-    rows = output.trim_suffix("\n{standings}").lines().map(row => row.words().list().join(" "))
-    expect rows == sample.logged.map(entry => expected_row(entry, sample.order))
-  })
-}
-
-test "a random school's report and history are the model's" (seed: u64) with scenarios {
-  expect_models_report(seed, has_limits: false)
-}
-
-test "so are those of a school with limits, on a given day" (seed: u64) with scenarios {
-  expect_models_report(seed, has_limits: true)
-}
-
 test "--on names its day just above the summary" with scenarios {
   with_example(() => {
     plain = run_command("school lessons").stdout
@@ -177,42 +112,4 @@ test "a bad day exits with 2, and names --on" with scenarios {
     expect (refused.exit_code, refused.stdout) == (2, "")
     expect refused.stderr.lines()[0].contains("--on")
   })
-}
-
-test "help shows in the history and the report once a maneuver is earned" with scenarios {
-  school_text = "maneuver mirrors\n  successes 2\n  lapse-failures 1\n"
-  log_text = """
-    2027-01-03 09:00 mirrors success prompted
-    2027-01-04 09:00 mirrors success unaided
-    2027-01-04 09:10 mirrors success unaided
-    2027-01-05 09:00 mirrors success assisted note took the wheel
-    2027-01-05 09:00 mirrors success assisted
-    2027-01-05 09:10 mirrors success unaided
-    2027-01-05 09:20 mirrors failure assisted
-    2027-01-05 09:30 mirrors success prompted
-    """
-  stdout = """
-    line 1  2027-01-03 09:00  mirrors  success  doesn't count: help was given
-    line 2  2027-01-04 09:00  mirrors  success  counts
-    line 3  2027-01-04 09:10  mirrors  success  counts, and earns independence
-    line 4  2027-01-05 09:00  mirrors  success  still independent (help was given)  took the wheel
-    line 5  2027-01-05 09:00  mirrors  success  ignored: already entered
-    line 6  2027-01-05 09:10  mirrors  success  still independent
-    line 7  2027-01-05 09:20  mirrors  failure  one failure too many: lapses
-    line 8  2027-01-05 09:30  mirrors  success  still lapsed (help was given)
-
-    Can do without help: nothing yet
-
-    mirrors: lapsed
-      Earned on 2027-01-04 09:10, with 2 successes
-      Lapsed on 2027-01-05, through failures
-      Refresher successes: 0 (needs 2)
-      Ordinary failures since then: 1
-      Successes with help since then: 2
-      Successes that don't count: 1 with help
-      Ignored as already entered: line 5
-      Latest note (2027-01-05 09:00): took the wheel
-
-    """
-  expect_answer(school_text, log_text, CommandResult { stdout }, "--history")
 }
