@@ -85,3 +85,18 @@ test "only the log's exact words are barred, and only for conditions" with scena
     """
   expect_answer(school_text, log_text, CommandResult { stdout })
 }
+
+test "a circle of prerequisites is refused at its first maneuver" with scenarios {
+  school_text = """
+    maneuver mirrors
+      successes 2
+    maneuver junction
+      successes 2
+      builds-on mirrors merging
+    maneuver merging
+      successes 2
+      builds-on junction
+    """
+  message = "the maneuver junction builds on itself: \"junction -> merging -> junction\""
+  expect_answer(school_text, "", refusal("school", 3, message))
+}

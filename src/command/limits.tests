@@ -380,3 +380,54 @@ test "a refresher success expires, and so does one that's waiting for a prerequi
     """
   expect_answer(school_text, log_text, CommandResult { stdout }, "--on 2027-04-01")
 }
+
+test "a restored maneuver still counts the failures since it was earned, without repeats"
+    with scenarios {
+  school_text = """
+    maneuver mirrors
+      successes 2
+      lapse-failures 1
+    maneuver junction
+      successes 2
+      builds-on mirrors
+    """
+  log_text = """
+    2027-01-04 09:00 mirrors success unaided
+    2027-01-04 09:10 mirrors success unaided
+    2027-01-04 09:20 junction success unaided
+    2027-01-04 09:30 junction success unaided
+    2027-01-05 09:00 mirrors failure unaided
+    2027-01-05 09:10 junction success prompted
+    2027-01-05 09:20 mirrors success unaided
+    2027-01-05 09:30 mirrors failure assisted
+    2027-01-06 09:00 mirrors success unaided
+    2027-01-05 09:30 mirrors failure assisted
+    2027-01-06 09:10 mirrors success unaided
+    """
+  stdout = """
+    line 1   2027-01-04 09:00  mirrors   success  counts
+    line 2   2027-01-04 09:10  mirrors   success  counts, and earns independence
+    line 3   2027-01-04 09:20  junction  success  counts
+    line 4   2027-01-04 09:30  junction  success  counts, and earns independence
+    line 5   2027-01-05 09:00  mirrors   failure  one failure too many: lapses
+    line 6   2027-01-05 09:10  junction  success  still on hold (help was given)
+    line 7   2027-01-05 09:20  mirrors   success  counts toward refreshing it
+    line 8   2027-01-05 09:30  mirrors   failure  cancels the refresher success on 2027-01-05 09:20
+    line 9   2027-01-06 09:00  mirrors   success  counts toward refreshing it
+    line 10  2027-01-05 09:30  mirrors   failure  ignored: already entered
+    line 11  2027-01-06 09:10  mirrors   success  counts toward refreshing it, and restores it
+
+    Can do without help: mirrors, junction
+
+    mirrors: independent
+      Earned on 2027-01-04 09:10, with 2 successes
+      Ordinary failures since then: 2
+      Ignored as already entered: line 10
+
+    junction: independent
+      Earned on 2027-01-04 09:30, with 2 successes
+      Successes with help since then: 1
+
+    """
+  expect_answer(school_text, log_text, CommandResult { stdout }, "--history")
+}

@@ -132,3 +132,13 @@ test "a curriculum's comment may quote an attempt" with scenarios {
     expect run_command("quoting lessons") == run_command("school lessons")
   })
 }
+
+test "a line that's out of order is refused for that, though an attempt runs on from it"
+    with scenarios {
+  log_text = """
+    2027-01-04 09:10 mirrors success unaided
+    2027-01-04 09:00 mirrors failure unaided note stalled2027-01-05 10:00 mirrors critical assisted
+    """
+  message = "this attempt happened before the one on line 1, at 2027-01-04 09:10"
+  expect_answer(basic_school(["mirrors"]), log_text, refusal("lessons", 2, message))
+}
