@@ -1,5 +1,5 @@
 // One learner's progress through a curriculum. This is the library's main module.
-part terms/learner, lemmas/learner
+part learner_passes, terms/learner, lemmas/learner
 
 import ./attempt { Attempt }
 import ./curriculum { Curriculum, Maneuver, ManeuverId, rests_on }
@@ -154,86 +154,6 @@ pub fn Learner.new(take curriculum: Curriculum) -> Learner {
   Learner { skills: List.filled(count, Skill {}), practiced: List.filled(count, none), curriculum }
 }
 
-pub fn Learner.skill(self, maneuver: Str) -> Skill {
-  claim succeeds == @curriculum.maneuvers.any(known => known.name == maneuver)
-  claim every id, known in @curriculum.maneuvers {
-    if succeeds and known.name == maneuver { identical(result, @skills[id]) }
-  }
-
-  @skills[@curriculum.id_of(maneuver)]
-}
-
-// The names of the maneuvers that the learner can do without help.
-pub fn Learner.independent_maneuvers(self) -> List<Text> {
-  claim every id, maneuver in @curriculum.maneuvers {
-    result.has(maneuver.name) == (@skills[id].stage == :independent)
-  }
-
-  claim every name in result { @curriculum.has(name) }
-
-  var names = List<Text>()
-  for id, skill in @skills {
-    // Said here because the search for it is slow otherwise.
-    invariant every name in names {
-      any done in 0..id {
-        @curriculum.maneuvers[done].name == name and @skills[done].stage == :independent
-      }
-    }
-
-    if skill.stage == :independent { names.push(@curriculum.maneuvers[id].name) }
-  }
-
-  names
-}
-
-// The maneuver's direct prerequisites that aren't independent.
-pub fn Learner.waiting_for(self, id: ManeuverId) -> List<ManeuverId> {
-  claim every other: ManeuverId {
-    result.has(other)
-      == (@curriculum.maneuvers[id].prerequisites.has(other)
-        and @skills[other].stage != :independent)
-  }
-
-  @curriculum.maneuvers[id].prerequisites.filter(other => @skills[other].stage != :independent)
-}
-
-// For each maneuver, by its id, the last day on which it will be independent if there are no
-// further attempts. That's none if it isn't independent, or if no limit on days applies to it.
-pub fn Learner.good_through(self) -> List<Day?> {
-  spec maneuvers = @curriculum.maneuvers
-  claim result.size == @skills.size
-  claim every id, found in result {
-    if found is some(last) {
-      @skills[id].stage == :independent
-        and @lasts(id, last)
-        and not @lasts(id, last + 1)
-        and @today is some(today)
-        and today <= last
-    } else {
-      @skills[id].stage != :independent or every root, maneuver in maneuvers {
-        if rests_on(maneuvers, id, root) { maneuver.lapse_days is none }
-      }
-    }
-  }
-
-  prove every id, skill in @skills {
-    every root, beneath in @skills {
-      if skill.stage == :independent and rests_on(maneuvers, id, root) {
-        beneath.stage == :independent
-      }
-    }
-  } by {
-    independence_goes_all_the_way_down(self, id, root)
-  }
-
-  var days = practice.earliest_deadlines(@curriculum, @practiced)
-  for id, skill in @skills {
-    if skill.stage != :independent { days[id] = none }
-  }
-
-  days
-}
-
 // Notes that the maneuver was explained or shown. An attempt at it introduces it too.
 pub fn Learner.introduce(edit self, maneuver: Str) {
   claim identical(self, Learner { ..old self, skills: @skills })
@@ -247,62 +167,6 @@ pub fn Learner.introduce(edit self, maneuver: Str) {
   }
 
   @skills[@curriculum.id_of(maneuver)].introduce()
-}
-
-// The learner as they stand at the end of `day`, if they make no further attempts. The caller's own
-// Learner is left as it was, so it can still take attempts from before that day.
-pub fn Learner.as_of(take self, day: Day) -> Learner {
-  claim fails == ((old self).today is some(today) and day < today)
-  claim if succeeds { result.has_aged_from(old self, day) }
-
-  var later = self
-  later.advance_to(day)
-  later
-}
-
-// Lapses each maneuver whose days have run out by the start of `day`, or expires its successes.
-fn Learner.advance_to(edit self, day: Day) {
-  claim fails == (old @today is some(today) and day < today)
-  claim if fails { identical(self, old self) } else { @has_aged_from(old self, day) }
-
-  if @today is some(today) and day < today { fail Refusal.day_is_past }
-  @today = day
-  if day <= (@safe_through else day) { return }
-
-  // Successes expire by their maneuver's own last clean success, but the same deadlines serve,
-  // since nothing above a maneuver has a clean success while it's still to be earned or restored.
-  deadlines = practice.deadlines(@curriculum, @practiced)
-  @safe_through = expire_overdue(edit @skills, deadlines, day)
-  update_holds(edit @skills, @curriculum, first: 0)
-}
-
-// Expires the skills whose deadlines are before `today`, and returns the soonest that's still to
-// come.
-fn expire_overdue(edit skills: [Skill], deadlines: [Day?], today: Day) -> Day? {
-  require skills.size == deadlines.size
-  claim every id, was in old skills {
-    if can_lapse(was) and deadlines[id] is some(last) and last < today {
-      is_lapsed_from(skills[id], was)
-        and skills[id].lapse == Lapse { day: last + 1, cause: :lack_of_practice }
-    } else if can_expire(was) and deadlines[id] is some(last) and last < today {
-      is_expired_from(skills[id], was)
-    } else {
-      identical(skills[id], was)
-    }
-  }
-
-  claim if result is some(soonest) { today <= soonest }
-  claim every deadline in deadlines {
-    if deadline is some(last) and today <= last { result is some(soonest) and soonest <= last }
-  }
-
-  var next: Day? = none
-  for id, deadline in deadlines {
-    last = deadline else continue
-    if last < today { skills[id].expire(last + 1) } else { next = sooner(last, next) }
-  }
-
-  next
 }
 
 // Records an attempt, and says what it did. Attempts have to come in the order that they happened,
@@ -399,6 +263,113 @@ pub fn Learner.record(edit self, attempt: Attempt) -> Effect {
   effect
 }
 
+// The learner as they stand at the end of `day`, if they make no further attempts. The caller's own
+// Learner is left as it was, so it can still take attempts from before that day.
+pub fn Learner.as_of(take self, day: Day) -> Learner {
+  claim fails == ((old self).today is some(today) and day < today)
+  claim if succeeds { result.has_aged_from(old self, day) }
+
+  var later = self
+  later.advance_to(day)
+  later
+}
+
+pub fn Learner.skill(self, maneuver: Str) -> Skill {
+  claim succeeds == @curriculum.maneuvers.any(known => known.name == maneuver)
+  claim every id, known in @curriculum.maneuvers {
+    if succeeds and known.name == maneuver { identical(result, @skills[id]) }
+  }
+
+  @skills[@curriculum.id_of(maneuver)]
+}
+
+// The names of the maneuvers that the learner can do without help.
+pub fn Learner.independent_maneuvers(self) -> List<Text> {
+  claim every id, maneuver in @curriculum.maneuvers {
+    result.has(maneuver.name) == (@skills[id].stage == :independent)
+  }
+
+  claim every name in result { @curriculum.has(name) }
+
+  var names = List<Text>()
+  for id, skill in @skills {
+    // Said here because the search for it is slow otherwise.
+    invariant every name in names {
+      any done in 0..id {
+        @curriculum.maneuvers[done].name == name and @skills[done].stage == :independent
+      }
+    }
+
+    if skill.stage == :independent { names.push(@curriculum.maneuvers[id].name) }
+  }
+
+  names
+}
+
+// The maneuver's direct prerequisites that aren't independent.
+pub fn Learner.waiting_for(self, id: ManeuverId) -> List<ManeuverId> {
+  claim every other: ManeuverId {
+    result.has(other)
+      == (@curriculum.maneuvers[id].prerequisites.has(other)
+        and @skills[other].stage != :independent)
+  }
+
+  @curriculum.maneuvers[id].prerequisites.filter(other => @skills[other].stage != :independent)
+}
+
+// For each maneuver, by its id, the last day on which it will be independent if there are no
+// further attempts. That's none if it isn't independent, or if no limit on days applies to it.
+pub fn Learner.good_through(self) -> List<Day?> {
+  spec maneuvers = @curriculum.maneuvers
+  claim result.size == @skills.size
+  claim every id, found in result {
+    if found is some(last) {
+      @skills[id].stage == :independent
+        and @lasts(id, last)
+        and not @lasts(id, last + 1)
+        and @today is some(today)
+        and today <= last
+    } else {
+      @skills[id].stage != :independent or every root, maneuver in maneuvers {
+        if rests_on(maneuvers, id, root) { maneuver.lapse_days is none }
+      }
+    }
+  }
+
+  prove every id, skill in @skills {
+    every root, beneath in @skills {
+      if skill.stage == :independent and rests_on(maneuvers, id, root) {
+        beneath.stage == :independent
+      }
+    }
+  } by {
+    independence_goes_all_the_way_down(self, id, root)
+  }
+
+  var days = practice.earliest_deadlines(@curriculum, @practiced)
+  for id, skill in @skills {
+    if skill.stage != :independent { days[id] = none }
+  }
+
+  days
+}
+
+// Lapses each maneuver whose days have run out by the start of `day`, or expires its successes.
+fn Learner.advance_to(edit self, day: Day) {
+  claim fails == (old @today is some(today) and day < today)
+  claim if fails { identical(self, old self) } else { @has_aged_from(old self, day) }
+
+  if @today is some(today) and day < today { fail Refusal.day_is_past }
+  @today = day
+  if day <= (@safe_through else day) { return }
+
+  // Successes expire by their maneuver's own last clean success, but the same deadlines serve,
+  // since nothing above a maneuver has a clean success while it's still to be earned or restored.
+  deadlines = practice.deadlines(@curriculum, @practiced)
+  @safe_through = expire_overdue(edit @skills, deadlines, day)
+  update_holds(edit @skills, @curriculum, first: 0)
+}
+
 // Takes a new attempt at the maneuver `id`, which `record` has accepted, on the attempt's own day.
 fn Learner.apply(edit self, id: ManeuverId, attempt: Attempt) -> Effect {
   proved require id < @skills.size and @curriculum.maneuvers[id].name == attempt.maneuver
@@ -439,58 +410,4 @@ fn Learner.apply(edit self, id: ManeuverId, attempt: Attempt) -> Effect {
   }
 
   effect
-}
-
-// Each earned maneuver that isn't lapsed is on hold, unless all beneath it are independent. Those
-// before `first` have to be right already.
-fn update_holds(edit skills: [Skill], curriculum: Curriculum, first: ManeuverId) {
-  require first <= skills.size == curriculum.maneuvers.size
-  claim every id, was in old skills {
-    if id < first { identical(skills[id], was) } else { differs_only_in_hold(skills[id], was) }
-  }
-
-  claim every id in first..skills.size { is_held_rightly(skills, curriculum.maneuvers, id) }
-
-  // Prerequisites come first, so one pass reaches the indirect ones too.
-  for id in first..skills.size {
-    if skills[id].stage is :independent | :on_hold {
-      maneuver = curriculum.maneuvers[id]
-      is_ready = maneuver.prerequisites.all(other => skills[other].stage == :independent)
-      skills[id].stage = if is_ready { :independent } else { :on_hold }
-    }
-  }
-}
-
-// Sets back `root` and all that builds on it, and returns the names of the others that it cost.
-fn demote(
-  edit skills: [Skill],
-  curriculum: Curriculum,
-  root: ManeuverId,
-  fault: Attempt,
-) -> List<Text> {
-  require skills.size == curriculum.maneuvers.size
-  claim every id in 0..skills.size {
-    if rests_on(curriculum.maneuvers, id, root) {
-      is_set_back(skills[id], (old skills)[id], fault, id == root)
-    } else {
-      identical(skills[id], (old skills)[id])
-    }
-  }
-
-  claim every id, maneuver in curriculum.maneuvers {
-    result.has(maneuver.name) == (id != root and has_lost_successes(skills[id], (old skills)[id]))
-  }
-
-  claim every name in result { curriculum.has(name) }
-
-  var names = List<Text>()
-  for id, is_resting in curriculum.resting_on(root) {
-    if id == root {
-      skills[id].start_over(fault)
-    } else if is_resting and skills[id].lose_support(fault) {
-      names.push(curriculum.maneuvers[id].name)
-    }
-  }
-
-  names
 }
