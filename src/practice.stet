@@ -1,5 +1,7 @@
 // How long practice keeps each maneuver from lapsing. Throughout, `practiced` has the day of each
 // maneuver's own last clean success, by its id.
+part terms/practice, lemmas/practice
+
 import ./curriculum { Curriculum, Maneuver, rests_on }
 import ./day { Day, sooner }
 
@@ -121,67 +123,4 @@ fn last_kept_up(curriculum: Curriculum, practiced: [Day?]) -> List<Day?> {
   }
 
   days
-}
-
-// The rest of this file defines the claims' terms.
-
-// Whether a maneuver is within its `lapse_days`, on `day`, of a clean success at it or above it.
-pub spec fn is_kept_up(maneuvers: [Maneuver], practiced: [Day?], id: Int, day: Int) -> Bool {
-  if maneuvers.get(id)?.lapse_days is some(limit) {
-    any above, last in practiced {
-      rests_on(maneuvers, above, id) and last is some(then) and day <= then + limit
-    }
-  } else {
-    true
-  }
-}
-
-// Here none is a deadline that never comes.
-spec fn is_no_later(a: Day?, b: Day?) -> Bool {
-  if b is some(limit) { a is some(day) and day <= limit }
-}
-
-// Here none is practice that never happened.
-spec fn is_no_earlier(a: Day?, b: Day?) -> Bool {
-  if b is some(limit) { a is some(day) and day >= limit }
-}
-
-// Whether each of `days` is when its maneuver, or one above it, was practiced.
-spec fn are_from_above(maneuvers: [Maneuver], practiced: [Day?], days: [Day?]) -> Bool {
-  every id, day in days {
-    day is none or any above, last in practiced { rests_on(maneuvers, above, id) and last == day }
-  }
-}
-
-// Whether the maneuvers from `first` on have passed their days to their prerequisites.
-spec fn are_passed_down(maneuvers: [Maneuver], days: [Day?], first: Size) -> Bool {
-  days.size == maneuvers.size and every id in first..days.size {
-    every other in maneuvers[id].prerequisites {
-      other < id and is_no_earlier(days[other], days[id])
-    }
-  }
-}
-
-proof fn days_reach_the_bottom(maneuvers: [Maneuver], days: [Day?], id: Size, root: Size) {
-  require are_passed_down(maneuvers, days, 0), rests_on(maneuvers, id, root)
-  decreases id
-  claim root <= id and is_no_earlier(days[root], days[id])
-
-  if maneuvers[id].prerequisites.first_where(next => rests_on(maneuvers, next, root))
-      is some(next) {
-    days_reach_the_bottom(maneuvers, days, next, root)
-  }
-}
-
-proof fn rests_on_prerequisite(maneuvers: [Maneuver], above: Size, id: Size, other: Size) {
-  require other < id < maneuvers.size, maneuvers[id].prerequisites.has(other)
-  require rests_on(maneuvers, above, id)
-  decreases above
-  claim rests_on(maneuvers, above, other)
-
-  if maneuvers[above].prerequisites.first_where(
-    next => next < above and rests_on(maneuvers, next, id)
-  ) is some(next) {
-    rests_on_prerequisite(maneuvers, next, id, other)
-  }
 }
