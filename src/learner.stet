@@ -238,28 +238,7 @@ pub fn Learner.record(edit self, attempt: Attempt) -> Effect {
   @advance_to(day_of(attempt.at))
   spec morning = self
   effect = @apply(id, attempt)
-  prove every other in 0..maneuvers.size { @is_accounted_for(before, attempt, effect, other) } by {
-    effect_accounts_for_successes(self, morning, before, id, attempt, effect, other)
-  }
-
-  prove every other in 0..maneuvers.size { @is_only_won_fairly(before, attempt, other) } by {
-    wins_are_fair(self, morning, before, id, attempt, other)
-  }
-
-  prove every other in 0..maneuvers.size { @is_only_lost_fairly(before, attempt, other) } by {
-    losses_are_fair(self, morning, before, id, attempt, other)
-  }
-
-  prove every other in 0..maneuvers.size { @gains_nothing_above_a_lapse(before, other) } by {
-    a_lapse_stops_gains(self, morning, before, id, attempt, other)
-  }
-
-  prove every other in 0..maneuvers.size {
-    @owes_nothing_to_stale_successes(before, attempt, other)
-  } by {
-    stale_successes_are_gone(self, morning, before, id, attempt, other)
-  }
-
+  proof step_is_fair(self, morning, before, id, attempt, effect)
   effect
 }
 

@@ -75,6 +75,32 @@ spec fn is_step(
     and after.follows(morning, own, attempt)
 }
 
+// What `record` claims of each maneuver. Each part has its own lemma below.
+proof fn step_is_fair(
+  after: Learner,
+  morning: Learner,
+  before: Learner,
+  own: ManeuverId,
+  attempt: Attempt,
+  effect: Effect,
+) {
+  require is_step(after, morning, before, own, attempt)
+  require after.is_told_by(effect, morning, own, attempt)
+  claim every id in 0..before.skills.size {
+    after.is_accounted_for(before, attempt, effect, id)
+      and after.owes_nothing_to_stale_successes(before, attempt, id)
+      and after.is_only_won_fairly(before, attempt, id)
+      and after.is_only_lost_fairly(before, attempt, id)
+      and after.gains_nothing_above_a_lapse(before, id)
+  } by {
+    effect_accounts_for_successes(after, morning, before, own, attempt, effect, id)
+    stale_successes_are_gone(after, morning, before, own, attempt, id)
+    wins_are_fair(after, morning, before, own, attempt, id)
+    losses_are_fair(after, morning, before, own, attempt, id)
+    a_lapse_stops_gains(after, morning, before, own, attempt, id)
+  }
+}
+
 proof fn effect_accounts_for_successes(
   after: Learner,
   morning: Learner,
