@@ -345,7 +345,7 @@ fn Learner.advance_to(edit self, day: Day) {
   // Successes expire by their maneuver's own last clean success, but the same deadlines serve,
   // since nothing above a maneuver has a clean success while it's still to be earned or restored.
   deadlines = practice.deadlines(@curriculum, @practiced)
-  @safe_through = expire_overdue(edit @skills, deadlines, day)
+  @safe_through = lapse_or_expire_overdue(edit @skills, deadlines, day)
   update_holds(edit @skills, @curriculum, first: 0)
 }
 
@@ -357,14 +357,17 @@ fn Learner.apply(edit self, id: ManeuverId, attempt: Attempt) -> Effect {
   claim @follows(old self, id, attempt)
   claim @is_told_by(result, old self, id, attempt)
 
-  is_ready = @waiting_for(id).is_empty()
+  is_clean = @is_clean_success(id, attempt)
 
   // A success that's about to count can't tie with a fault at or beneath its maneuver.
   proof faults_are_past(self, id, attempt.at)
   proof support_goes_all_the_way_down(self, id)
   @history[(id, attempt.at)] = attempt
   @latest = attempt.at
-  if attempt.outcome == :success and attempt.help == :unaided and is_ready {
+
+  // A clean success keeps up its maneuver, and `practice.deadlines` passes its day down to all that
+  // are beneath it.
+  if is_clean {
     today = day_of(attempt.at)
     @practiced[id] = today
     if @curriculum.maneuvers[id].lapse_days is some(limit) {
@@ -373,7 +376,7 @@ fn Learner.apply(edit self, id: ManeuverId, attempt: Attempt) -> Effect {
   }
 
   effect: Effect = match attempt.outcome {
-    :success => @skills[id].succeed(@curriculum.maneuvers[id], attempt, is_ready)
+    :success => @skills[id].succeed(@curriculum.maneuvers[id], attempt, is_clean)
     :failure => @skills[id].stumble(@curriculum.maneuvers[id], attempt)
     :critical => :demoted(demote(edit @skills, @curriculum, id, attempt))
   }
@@ -384,9 +387,14 @@ fn Learner.apply(edit self, id: ManeuverId, attempt: Attempt) -> Effect {
   prove every other, skill in @skills {
     every success in skill.evidence.successes {
       (old @skills)[other].evidence.successes.has(success)
-        or (other == id and success == attempt and is_ready and attempt.outcome == :success)
+        or (other == id and success == attempt and is_clean)
     }
   }
 
   effect
+}
+
+// A success is clean if it's unaided, and all the maneuver's prerequisites are already independent.
+fn Learner.is_clean_success(self, id: ManeuverId, attempt: Attempt) -> Bool {
+  attempt.outcome == :success and attempt.help == :unaided and @waiting_for(id).is_empty()
 }

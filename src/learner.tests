@@ -89,7 +89,7 @@ test "a failure cancels the latest success and its conditions, with or without h
   expect learner.record(seen(7, "steering", conditions: ["dark"])) == :earned
 }
 
-test "an ordinary failure doesn't take independence away" {
+test "without lapse-failures, an ordinary failure doesn't take independence away" {
   var learner = new_learner()
   learner.earn("clutch", from: 0)
   before = learner.skills

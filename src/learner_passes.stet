@@ -2,9 +2,9 @@
 // don't hold between one pass and the next.
 part of learner
 
-// Expires the skills whose deadlines are before `today`, and returns the soonest that's still to
-// come.
-fn expire_overdue(edit skills: [Skill], deadlines: [Day?], today: Day) -> Day? {
+// Lapses each skill whose deadline is before `today`, or expires its successes. Returns the soonest
+// deadline that's still to come.
+fn lapse_or_expire_overdue(edit skills: [Skill], deadlines: [Day?], today: Day) -> Day? {
   require skills.size == deadlines.size
   claim every id, was in old skills {
     if can_lapse(was) and deadlines[id] is some(last) and last < today {
@@ -25,7 +25,7 @@ fn expire_overdue(edit skills: [Skill], deadlines: [Day?], today: Day) -> Day? {
   var next: Day? = none
   for id, deadline in deadlines {
     last = deadline else continue
-    if last < today { skills[id].expire(last + 1) } else { next = sooner(last, next) }
+    if last < today { skills[id].lapse_or_expire(last + 1) } else { next = sooner(last, next) }
   }
 
   next

@@ -68,16 +68,20 @@ pub fn Skill.introduce(edit self) {
   if @stage == :not_introduced { @stage = :introduced }
 }
 
-// `is_ready` says whether all that the maneuver builds on is independent.
-pub fn Skill.succeed(edit self, maneuver: Maneuver, attempt: Attempt, is_ready: Bool) -> Effect {
+// A clean success counts toward earning the maneuver. After that, it goes toward restoring it if
+// it's lapsed, and otherwise clears its failures. `Learner.is_clean_success` says which are clean.
+pub fn Skill.succeed(edit self, maneuver: Maneuver, attempt: Attempt, is_clean: Bool) -> Effect {
   if @stage.is_earned() {
-    if attempt.help != :unaided or not is_ready { return unchanged(@stage) }
-    return @keep_up(attempt)
+    if not is_clean { return unchanged(@stage) }
+    if @lapse is some(lapse) { return @refresh(lapse, attempt) }
+    @failures = 0
+    return :still_independent
   }
 
   @stage = :practicing
-  if attempt.help != :unaided { return :helped }
-  if not is_ready { return :too_early }
+  if not is_clean {
+    return if attempt.help == :unaided { :too_early } else { :helped }
+  }
 
   @evidence.add(attempt)
   if not @has_enough_evidence(maneuver) { return :counted }
@@ -86,12 +90,10 @@ pub fn Skill.succeed(edit self, maneuver: Maneuver, attempt: Attempt, is_ready: 
   :earned
 }
 
-// A clean success at an earned maneuver clears its failures, or goes toward restoring it.
-fn Skill.keep_up(edit self, success: Attempt) -> Effect {
-  @failures = 0
-  edit lapse = @lapse else return :still_independent
+// The first clean success at a lapsed maneuver is kept as a refresher, and the second restores it.
+fn Skill.refresh(edit self, lapse: Lapse, success: Attempt) -> Effect {
   if lapse.refresher is none {
-    lapse.refresher = success.at
+    @lapse = Lapse { ..lapse, refresher: success.at }
     return :refreshing
   }
 
@@ -123,7 +125,7 @@ pub fn Skill.stumble(edit self, maneuver: Maneuver, attempt: Attempt) -> Effect 
 
 // The maneuver's days ran out at the start of `day`. That lapses it, or else costs it the successes
 // toward restoring or earning it.
-pub fn Skill.expire(edit self, day: Day) {
+pub fn Skill.lapse_or_expire(edit self, day: Day) {
   if @stage is :independent | :on_hold {
     @lapse_on(day, :lack_of_practice)
   } else if edit @lapse is some(lapse) {
