@@ -1,4 +1,4 @@
-// Whole days, which lapses are counted in.
+// Whole days, which lapses are counted in, and how days and times are written.
 import time
 
 // Days since the start of 1970, as `time.Date.day_number` counts them. It isn't a Date, because a
@@ -24,4 +24,10 @@ pub fn day_text(day: Day) -> Text {
   date = time.Date.from_day_number(day.floor_mod(days_per_400_years))
   year = date.year + 400 * day.floor_div(days_per_400_years)
   "{year}-{date.month.zero_pad(2)}-{date.day.zero_pad(2)}"
+}
+
+// Writes a time as the log does, with seconds only if it has any.
+pub fn moment_text(moment: Moment) -> Text {
+  clock = "{time.time_of_day(moment)}"
+  "{time.date(moment)} {clock.trim_suffix(":00")}"
 }

@@ -5,7 +5,7 @@ import system
 import time
 import ./attempt { Attempt, Help, Outcome }
 import ./curriculum { Curriculum, Maneuver, Problem, rests_on }
-import ./day { Day, day_of }
+import ./day { Day, day_of, moment_text }
 import ./learner {
   Learner, Refusal, is_same_observation, last_counted_after, left_after, unexpired,
 }
@@ -216,17 +216,11 @@ fn Replay.describe_clash(self, refused: Attempt, refusal: Refusal) -> LogLine {
     :out_of_order => {
       latest = @steps.last_where(step => step.effect != :repeated)
         else panic("a later attempt was recorded above")
-      at = system.unquoted_line(when(latest.attempt.at))
+      at = system.unquoted_line(moment_text(latest.attempt.at))
       "this attempt happened before the one on line {latest.line}, at {at}"
     }
     :day_is_past => panic("only attempts have moved the day on, so this one is out of order")
   }
-}
-
-// Writes a time as the log does, with seconds only if it has any.
-pub fn when(moment: Moment) -> Text {
-  clock = "{time.time_of_day(moment)}"
-  "{time.date(moment)} {clock.trim_suffix(":00")}"
 }
 
 fn read_entry(line: Line) -> Entry {

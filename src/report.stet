@@ -2,9 +2,9 @@
 import printf
 import unicode
 import ./curriculum { ManeuverId }
-import ./day { Day, day_text }
+import ./day { Day, day_text, moment_text }
 import ./learner { Learner }
-import ./lesson_log { Replay, Step, when }
+import ./lesson_log { Replay, Step }
 import ./skill { Cause, Effect, Skill, Stage }
 
 // Says what the learner can do without help, and then where each maneuver stands and why.
@@ -32,7 +32,7 @@ pub fn standings(replay: Replay) -> Text {
 
     for reason in reasons + left_out(skill, steps) { lines.push("  {reason}") }
     if notes.get(maneuver.name) is some(note) {
-      lines.push("  Latest note ({when(note.at)}): {note.text}")
+      lines.push("  Latest note ({moment_text(note.at)}): {note.text}")
     }
   }
 
@@ -57,7 +57,7 @@ fn earned(learner: Learner, id: ManeuverId, steps: [Step], good_through: Day?) -
   skill = learner.skills[id]
   last = skill.evidence.successes.last() else panic("independence takes successes")
   var lines: List<Text> = [
-    "Earned on {when(last.at)}, with {skill.evidence.successes.size} successes",
+    "Earned on {moment_text(last.at)}, with {skill.evidence.successes.size} successes",
   ]
 
   if skill.lapse is some(lapse) {
@@ -96,7 +96,7 @@ fn needs(learner: Learner, id: ManeuverId) -> List<Text> {
   needed = maneuvers[id].successes_needed
   var lines = List<Text>()
   if skill.setback is some(fault) {
-    lines.push("Set back by the critical fault in {fault.maneuver} on {when(fault.at)}")
+    lines.push("Set back by the critical fault in {fault.maneuver} on {moment_text(fault.at)}")
   }
 
   if waiting(learner, id) is some(line) { lines.push(line) }
@@ -147,7 +147,7 @@ pub fn history(replay: Replay) -> Text {
     help = if is_helped_once_earned(step) { " (help was given)" } else { "" }
     row: List<Text> = [
       "line {step.line}",
-      when(attempt.at),
+      moment_text(attempt.at),
       attempt.maneuver,
       attempt.outcome.name,
       effect_text(step.effect) + help,
@@ -172,14 +172,14 @@ fn effect_text(effect: Effect) -> Text {
     :earned => "counts, and earns independence"
     :helped => "doesn't count: help was given"
     :too_early => "doesn't count: a prerequisite isn't independent"
-    :canceled(at) => "cancels the success on {when(at)}"
+    :canceled(at) => "cancels the success on {moment_text(at)}"
     :nothing_to_cancel => "no success to cancel"
     :still_independent => "still independent"
     :still_on_hold => "still on hold"
     :lapsed => "one failure too many: lapses"
     :still_lapsed => "still lapsed"
     :refreshing => "counts toward refreshing it"
-    :refresher_canceled(at) => "cancels the refresher success on {when(at)}"
+    :refresher_canceled(at) => "cancels the refresher success on {moment_text(at)}"
     :restored => "counts toward refreshing it, and restores it"
     :demoted(others) if others.is_empty() => "starts over"
     :demoted(others) => "starts over, and sets back {others.join(", ")}"
