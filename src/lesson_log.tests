@@ -1,4 +1,5 @@
 import random
+import ./attempt { Outcome }
 import ./curriculum_file
 import ./model_files { pick, random_sample }
 

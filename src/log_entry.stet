@@ -1,0 +1,101 @@
+// Reads one line of a lesson log. README.md describes the format.
+part terms/log_entry
+
+import system
+import time
+import ./attempt { Attempt, Help, Outcome }
+import ./lines { Line }
+
+const letters = ascii_set_where(byte => byte.is_letter())
+
+pub type Entry = comment | introduction(maneuver: Text) | attempt(Attempt, note: Text?)
+
+pub fn read(line: Line) -> Entry {
+  claim if is_introduction(line) and time_on(line) is not none { succeeds }
+  claim every attempt: Attempt {
+    if says(line, attempt) { fails == is_belied_by_note(line) }
+  }
+
+  claim if succeeds {
+    match result {
+      :comment => line.words.is_empty()
+      :introduction(maneuver) => is_introduction(line) and line.words[2] == maneuver
+      :attempt(attempt, note) => says(line, attempt) and is_note_on(line, note) and is_attempt(line)
+    }
+  }
+
+  if line.words.is_empty() { return :comment }
+
+  [day, clock, maneuver, event, ..] =
+    line.words else fail line.bad("expected a date, a time, a maneuver and what happened")
+  date = time.Date.parse(day) else fail line.bad("expected a date such as 2027-01-04, not {day}")
+  time_of_day = time.TimeOfDay.parse(clock)
+    else fail line.bad("expected a time such as 09:30 or 09:30:15, not {clock}")
+
+  details = line.words[4..]
+  if event == "introduced" {
+    if not details.is_empty() { fail line.bad("expected nothing after introduced") }
+    return :introduction(maneuver)
+  }
+
+  outcome = Outcome.from_name(event)
+    else fail line.bad("expected introduced, success, failure or critical, not {event}")
+
+  // Help has no default, or a prompt that was left out would count as an unaided success.
+  [help_word, ..] = details else fail line.bad("expected unaided, prompted or assisted at the end")
+  help = Help.from_name(help_word)
+    else fail line.bad("expected unaided, prompted or assisted, not {help_word}")
+
+  (conditions, note) = read_conditions_and_note(line)
+  :attempt(Attempt { at: date.at(time_of_day), maneuver, outcome, help, conditions }, note)
+}
+
+// Both come after an attempt's first five words, of which the maneuver may be called note too.
+fn read_conditions_and_note(line: Line) -> (List<Text>, Text?) {
+  rest = line.words[5..]
+  count = rest.find("note") else return (rest, none)
+  if count == rest.size - 1 { fail line.bad("expected some text after note") }
+
+  // A line that tells of help or a mistake must never count, and to pass over it would hide that.
+  if line.words[3] == "success" and line.words[4] == "unaided" {
+    for written in rest[count + 1..] {
+      if word_for_help_or_mistake(written.lower_ascii()) is some(word) {
+        fail line.bad(
+          "the note on an unaided success can't say {word}, so correct the entry or reword the note"
+        )
+      }
+    }
+  }
+
+  (rest[..count], line.text_from(5 + count + 1))
+}
+
+// The first run of letters that tells of help or a mistake. `text` has to be in lower case.
+fn word_for_help_or_mistake(text: [u8]) -> Text? {
+  claim (result is not none) == has_telling_run(text)
+
+  var start = 0
+  while start < text.size {
+    end = text.skip(start, letters)
+    run = text[start..end]
+    if run is "prompted" | "assisted" | "failure" | "critical" { return run.utf8_lossy() }
+    start = end + 1
+  }
+
+  none
+}
+
+// An attempt that has lost the line break before it would pass for part of a note or a comment. One
+// with just a # before it was commented out on purpose.
+pub fn check_nothing_runs_on(line: Line) {
+  words = line.all_words()
+  for at in 0..words.size - 3 {
+    if Outcome.from_name(words[at + 3]) is none { continue }
+    (day, clock) = (words[at].last_bytes("YYYY-MM-DD".size), words[at + 1])
+    if time.Date.parse(day) is none or time.TimeOfDay.parse(clock) is none { continue }
+    if words[..at + 1].join("").trim_suffix(day) is not "" | "#" {
+      start = system.unquoted_line("{day} {clock}")
+      fail line.bad("the attempt at {start} comes after other text, so give it a line of its own")
+    }
+  }
+}
