@@ -46,28 +46,30 @@ pub fn read(line: Line) -> Entry {
   help = Help.from_name(help_word)
     else fail line.bad("expected unaided, prompted or assisted, not {help_word}")
 
-  (conditions, note) = read_conditions_and_note(line)
-  :attempt(Attempt { at: date.at(time_of_day), maneuver, outcome, help, conditions }, note)
+  (conditions, note_words) = cut_at_note(details[1..])
+  attempt = Attempt { at: date.at(time_of_day), maneuver, outcome, help, conditions }
+  words = note_words else return :attempt(attempt, none)
+  if words.is_empty() { fail line.bad("expected some text after note") }
+  if outcome == :success and help == :unaided { check_note_on_unaided_success(line, words) }
+  :attempt(attempt, line.text_from(line.words.size - words.size))
 }
 
-// Both come after an attempt's first five words, of which the maneuver may be called note too.
-fn read_conditions_and_note(line: Line) -> (List<Text>, Text?) {
-  rest = line.words[5..]
-  count = rest.find("note") else return (rest, none)
-  if count == rest.size - 1 { fail line.bad("expected some text after note") }
+// The words before the first "note", and those after it if there is one.
+fn cut_at_note(words: [Text]) -> ([Text], [Text]?) {
+  at = words.find("note") else return (words, none)
+  (words[..at], words[at + 1..])
+}
 
-  // A line that tells of help or a mistake must never count, and to pass over it would hide that.
-  if line.words[3] == "success" and line.words[4] == "unaided" {
-    for written in rest[count + 1..] {
-      if word_for_help_or_mistake(written.lower_ascii()) is some(word) {
-        fail line.bad(
-          "the note on an unaided success can't say {word}, so correct the entry or reword the note"
-        )
-      }
+// Refuses a note that tells of help or a mistake. Its line must never count, and to pass over it
+// would hide that.
+fn check_note_on_unaided_success(line: Line, note_words: [Text]) {
+  for written in note_words {
+    if word_for_help_or_mistake(written.lower_ascii()) is some(word) {
+      fail line.bad(
+        "the note on an unaided success can't say {word}, so correct the entry or reword the note"
+      )
     }
   }
-
-  (rest[..count], line.text_from(5 + count + 1))
 }
 
 // The first run of letters that tells of help or a mistake. `text` has to be in lower case.
