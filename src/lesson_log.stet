@@ -132,6 +132,8 @@ pub fn replay(take school: Curriculum, log: Str, on: time.Date? = none) -> Repla
       }
     }
 
+    // This comes last so that a line with another mistake too, even a clash that only shows as it's
+    // recorded, is refused for that one. Recording it did no harm, since a refusal ends the replay.
     log_entry.check_nothing_runs_on(line)
   }
 

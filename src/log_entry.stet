@@ -87,17 +87,29 @@ fn word_for_help_or_mistake(text: [u8]) -> Text? {
   none
 }
 
-// An attempt that has lost the line break before it would pass for part of a note or a comment. One
-// with just a # before it was commented out on purpose.
+// Refuses a line on which an attempt starts after other text. One that has lost the line break
+// before it would otherwise pass for part of a note or a comment.
 pub fn check_nothing_runs_on(line: Line) {
   words = line.all_words()
   for at in 0..words.size - 3 {
+    // An attempt starts with a date, a time, any one word and an outcome. Its date may be joined to
+    // the word before.
     if Outcome.from_name(words[at + 3]) is none { continue }
     (day, clock) = (words[at].last_bytes("YYYY-MM-DD".size), words[at + 1])
     if time.Date.parse(day) is none or time.TimeOfDay.parse(clock) is none { continue }
-    if words[..at + 1].join("").trim_suffix(day) is not "" | "#" {
+    if not may_precede_attempt(words[..at], joined: words[at].trim_suffix(day)) {
       start = system.unquoted_line("{day} {clock}")
       fail line.bad("the attempt at {start} comes after other text, so give it a line of its own")
     }
+  }
+}
+
+// Nothing may come before an attempt but a single #, which comments it out on purpose. `words` are
+// the whole words before its date, and `joined` is any text that's joined to the front of that.
+fn may_precede_attempt(words: [Str], joined: Str) -> Bool {
+  match words {
+    [] => joined is "" | "#"
+    ["#"] => joined.is_empty()
+    else => false
   }
 }
