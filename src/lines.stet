@@ -14,6 +14,21 @@ const other_endings: List<Text> = ["\r\n", "\r", "\u{b}", "\u{c}", "\u{85}", "\u
 
 const separators = ascii_set(" \t,")
 
+// Goes through the words of one line, with those of its comment. None of them is empty.
+type Words { text: Str, end: Size = 0 }
+
+fn Words.new(text: Str) -> Words { Words { text } }
+
+Words is Iterator {
+  fn next(edit self) -> Str? {
+    start = @text.bytes.skip(@end, separators)
+    if start == @text.size { return none }
+    @end = start
+    while @end < @text.size and not separators.has(@text[@end]) { @end += 1 }
+    @text[start..@end]
+  }
+}
+
 // Returns the lines that have words.
 pub fn read(text: Str) -> List<Line> {
   var lines = read_with_comments(text)
@@ -33,7 +48,7 @@ pub fn read_with_comments(text: Str) -> List<Line> {
   var lines = List<Line>()
   for index, line in plain.lines() {
     var words = List<Text>()
-    for word in line.replace(",", " ").words() {
+    for word in Words(line) {
       if word.starts_with("#") { break }
       words.push(word)
     }
@@ -55,9 +70,7 @@ pub fn Line.check_words(self) {
 }
 
 // The line's words, and then those of its comment, with their # signs.
-pub fn Line.all_words(self) -> List<Str> {
-  @text.split_in(separators).filter(word => not word.is_empty())
-}
+pub fn Line.all_words(self) -> List<Str> { Words(@text).list() }
 
 // The words from the one at `first` to the last, with whatever was written between them.
 pub fn Line.text_from(self, first: Size) -> Text {
