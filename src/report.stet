@@ -1,6 +1,7 @@
 // Explains a replayed log to an instructor.
 import printf
 import unicode
+import ./attempt { Attempt }
 import ./curriculum { ManeuverId }
 import ./day { Day, day_text, moment_text }
 import ./learner { Learner }
@@ -72,22 +73,23 @@ fn earned(learner: Learner, id: ManeuverId, steps: [Step], good_through: Day?) -
   if good_through is some(day) { lines.push("Good through {day_text(day)}") }
 
   // These may have cost nothing, but an instructor would want to know of them.
-  failures = steps.count(step => {
-    step.effect != :repeated and step.attempt.outcome == :failure and step.attempt.at > last.at
-  })
-
+  failures = count_since(steps, last.at, attempt => attempt.outcome == :failure)
   if failures > 0 { lines.push("Ordinary failures since then: {failures}") }
 
-  helped = steps.count(step => is_helped_once_earned(step) and step.attempt.at > last.at)
+  helped = count_since(steps, last.at, is_success_with_help)
   if helped > 0 { lines.push("Successes with help since then: {helped}") }
   lines
 }
 
-// Whether the step is a success with help at an earned maneuver, whose effect doesn't tell of that.
-fn is_helped_once_earned(step: Step) -> Bool {
-  step.attempt.outcome == :success
-    and step.attempt.help != :unaided
-    and step.effect is :still_independent | :still_on_hold | :still_lapsed
+// Counts the matching attempts that are later than `since`, leaving out ignored repeats.
+fn count_since(steps: [Step], since: Moment, matches: fn(Attempt) -> Bool) -> Int {
+  steps.count(
+    step => step.effect != :repeated and step.attempt.at > since and matches(step.attempt)
+  )
+}
+
+fn is_success_with_help(attempt: Attempt) -> Bool {
+  attempt.outcome == :success and attempt.help != :unaided
 }
 
 fn needs(learner: Learner, id: ManeuverId) -> List<Text> {
@@ -116,6 +118,11 @@ fn waiting(learner: Learner, id: ManeuverId) -> Text? {
 fn left_out(skill: Skill, steps: [Step]) -> List<Text> {
   once_counted = steps.count(step => step.effect is :counted | :earned)
   canceled = steps.count(step => step.effect is :canceled(_))
+
+  // A critical fault's step doesn't say how many successes it took, and may be another maneuver's.
+  // But by Replay's claim `is_explained_by`, a success only stops counting if a failure cancels it,
+  // it expires, or a fault takes it. So faults took all that the other two don't account for. Any
+  // new way to lose a success has to be subtracted here too.
   lost = once_counted - canceled - skill.expired - skill.evidence.successes.size
   reasons = [
     (steps.count(step => step.effect == :helped), "with help"),
@@ -164,6 +171,12 @@ pub fn history(replay: Replay) -> Text {
   }
 
   text
+}
+
+// Before a maneuver is earned, a success with help has the effect `:helped`, and a repeat isn't
+// recorded. Any other effect means that the maneuver was earned then, and doesn't tell of the help.
+fn is_helped_once_earned(step: Step) -> Bool {
+  is_success_with_help(step.attempt) and step.effect is not :helped | :repeated
 }
 
 fn effect_text(effect: Effect) -> Text {
