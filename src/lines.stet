@@ -15,17 +15,17 @@ const other_endings: List<Text> = ["\r\n", "\r", "\u{b}", "\u{c}", "\u{85}", "\u
 const separators = ascii_set(" \t,")
 
 // Goes through the words of one line, with those of its comment. None of them is empty.
-type Words { text: Str, end: Size = 0 }
+type Words { rest: Str }
 
-fn Words.new(text: Str) -> Words { Words { text } }
+fn Words.new(text: Str) -> Words { Words { rest: text } }
 
 Words is Iterator {
   fn next(edit self) -> Str? {
-    start = @text.bytes.skip(@end, separators)
-    if start == @text.size { return none }
-    @end = start
-    while @end < @text.size and not separators.has(@text[@end]) { @end += 1 }
-    @text[start..@end]
+    text = @rest[@rest.bytes.skip(0, separators)..]
+    if text.is_empty() { return none }
+    end = text.find_in(separators) else text.size
+    @rest = text[end..]
+    text[..end]
   }
 }
 
