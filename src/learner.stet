@@ -396,5 +396,7 @@ fn Learner.apply(edit self, id: ManeuverId, attempt: Attempt) -> Effect {
 
 // A success is clean if it's unaided, and all the maneuver's prerequisites are already independent.
 fn Learner.is_clean_success(self, id: ManeuverId, attempt: Attempt) -> Bool {
+  claim result == @is_clean(id, attempt)
+
   attempt.outcome == :success and attempt.help == :unaided and @waiting_for(id).is_empty()
 }
