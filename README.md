@@ -1,31 +1,128 @@
 # skills
 
-Tracks a learner driver's maneuvers from introduced, through practicing, to independent. It's a
-library written in Stet, with a command that replays a lesson log and explains each standing.
+This program tells a driving instructor which maneuvers a learner can do without help. A school lists
+its maneuvers in a curriculum, and the instructor writes each attempt in a lesson log. The command
+replays that log, and explains where each maneuver stands on its way from introduced, through
+practicing, to independent. It's written in Stet, and can also be used as a [library](#the-library).
 
-    stet build
-    tmp/main examples/school.txt examples/lessons.txt
+The rules that decide a learner's standing are proved, for any curriculum and any attempts. Reading the
+files is partly proved, and the report's text is only tested. [What's proved](#whats-proved) says more.
+
+## An example
+Run these commands in the project's folder. They build the program, write a curriculum and a log, and
+print the report.
+
+```sh
+stet build
+
+cat > tmp/school.txt <<'END'
+conditions dark traffic
+
+maneuver mirrors
+  successes 2
+
+maneuver junction
+  successes 2
+  builds-on mirrors
+  seen-in traffic
+
+maneuver parking
+  successes 2
+END
+
+cat > tmp/log.txt <<'END'
+2027-01-04 09:00 mirrors  success  unaided
+2027-01-04 09:10 mirrors  success  unaided
+2027-01-04 09:20 junction success  unaided
+2027-01-04 09:30 junction success  unaided traffic
+2027-01-04 09:40 parking  success  prompted
+2027-01-04 09:50 parking  success  unaided
+2027-01-04 10:00 parking  success  unaided
+2027-01-05 10:00 mirrors  critical assisted traffic note missed a cyclist
+END
+
+tmp/main tmp/school.txt tmp/log.txt
+```
 
 ```text
-Can do without help: moving-off, hill-start
-...
+Can do without help: parking
+
+mirrors: introduced
+  Set back by the critical fault in mirrors on 2027-01-05 10:00
+  Successes that count: 0 (needs 2)
+  Successes that don't count: 2 lost to a critical fault
+  Latest note (2027-01-05 10:00): missed a cyclist
+
 junction: practicing
   Set back by the critical fault in mirrors on 2027-01-05 10:00
   Waiting for: mirrors
-  Successes that count: 0 (needs 3)
+  Successes that count: 0 (needs 2)
   Still to be seen in: traffic
-  Successes that don't count: 1 ahead of a prerequisite, 3 lost to a critical fault
-...
+  Successes that don't count: 2 lost to a critical fault
+
+parking: independent
+  Earned on 2027-01-04 10:00, with 2 successes
+  Successes that don't count: 1 with help
 ```
+
+The learner earned all three maneuvers on the first day. The next day's dangerous mistake cost them
+mirrors, and also junction, which builds on it. Parking keeps its standing. There's a longer pair of
+files in examples/.
+
+## The two files
+In both files, words are separated by spaces or commas, and a `#` that begins a word starts a comment.
+
+A **curriculum** lists the conditions that the school tells apart, and then its maneuvers in any
+order. Each maneuver needs a `successes` line, and the others are optional:
+- `successes` says how many successes it takes, which is at least 2.
+- `builds-on` names its prerequisites.
+- `seen-in` names the conditions that those successes have to cover.
+- `lapse-days` and `lapse-failures` say how many days without practice, or how many failures, make it
+  [lapse](#lapses). Each takes one line and a whole number from 1 to 9999.
+
+```text
+conditions dark traffic rain
+
+maneuver mirrors
+  successes 2
+
+maneuver junction
+  successes 3
+  builds-on mirrors
+  seen-in traffic dark
+  lapse-days 90
+  lapse-failures 3
+```
+
+A **lesson log** is one learner's, with attempts in the order that they happened. A line has a date,
+a time and a maneuver, and then either `introduced`, or:
+- the outcome: `success`, `failure` (an ordinary mistake) or `critical` (a dangerous one)
+- the help: `unaided`, `prompted` (by word or gesture) or `assisted` (with the controls)
+- any conditions
+- optionally, the word `note` and then free text
+
+```text
+2027-01-04 09:00    mirrors introduced
+2027-01-04 09:10    mirrors success  prompted
+2027-01-04 09:10:40 mirrors success  unaided traffic rain  # seconds tell two in a minute apart
+2027-01-04 09:25    mirrors critical assisted traffic note pulled out, missed a cyclist
+```
+
+## The command
+The command takes the two files, as in `tmp/main [--history] [--on DATE] CURRICULUM LOG`.
 
 With `--history`, it first lists what each attempt did. With `--on 2027-04-05`, it gives the standings
 at the end of that day, and refuses the first attempt that's later. The clock is never read, so `--on`
 is required if any maneuver has `lapse-days`.
 
-It exits with 1 for a mistake in either file, which it names by line, 2 for a wrong command line or a
-file that can't be read, and 3 if the report can't be written.
+It exits with 1 for a mistake in either file, which it names by line. It then prints no report at all,
+since a skipped line might be a critical fault. It exits with 2 for a wrong command line or a file that
+can't be read, and with 3 if the report can't be written.
 
 ## The rules
+One maneuver is *beneath* another if the other builds on it, directly or through others. The other is
+then *above* it.
+
 - A maneuver is **introduced** when the log says so, and **practicing** after a success or a failure.
 - A success is **clean** if it's unaided, and all the maneuver's prerequisites are already
   independent. Only a clean success counts.
@@ -42,7 +139,8 @@ file that can't be read, and 3 if the report can't be written.
   in `Successes with help since then: 20`. In `--history`, each has ` (help was given)` after its effect.
   A row is marked if its maneuver was earned at the time, even if a critical fault has since set it back.
 - An observation is **one maneuver at one time**. If it's entered again, it's ignored, and if the two
-  entries disagree, the second is refused.
+  entries disagree, the second is refused. Entries have no ids, so one that's typed again with another
+  time, even `09:00:20` for `09:00`, is a new observation.
 
 ### Lapses
 An earned maneuver is **lapsed** by whichever of its limits it meets first, if it has any:
@@ -59,7 +157,7 @@ between them cancels the first.
 
 The report tallies a maneuver that's lapsed or on hold as it does an independent one, so a refresher
 success is in none of the tallies. "Good through" is the last day on which a maneuver will be
-independent if there are no further attempts.
+independent if there are no further attempts. This is part of a report for a school with limits:
 
 ```text
 mirrors: lapsed
@@ -86,46 +184,18 @@ canceled, then at the start of day D + N + 1:
 Those days run even while it waits for a prerequisite. Expiry has no row in `--history`. Without
 `lapse-days` of its own, a maneuver's successes never expire.
 
-## The files
-In both, words are separated by spaces or commas. A `#` starts a comment if it begins the line, or
-comes straight after a space, a tab or a comma. A comment may hold any `#`, but a line with one
-inside a word, as in `zone#1` or `unaided# smooth`, is refused.
+## Finer points of the files
+### Comments
+A `#` starts a comment if it begins the line, or comes straight after a space, a tab or a comma. A
+comment may hold any `#`, but a line with one inside a word, as in `zone#1` or `unaided# smooth`, is
+refused.
 
-A **curriculum** lists the conditions that the school tells apart, and then its maneuvers in any
-order. Each needs `successes`, which is at least 2. `builds-on` and `seen-in` are optional. So are
-`lapse-days` and `lapse-failures`, which each take one line and a whole number from 1 to 9999. A
-`conditions` line below the first maneuver is refused, since it's `seen-in` that requires a condition.
-No condition may be called `introduced`, `success`, `failure`, `critical`, `unaided`, `prompted`,
-`assisted` or `note`, in a file or in `Curriculum.new`.
+### Conditions
+A `conditions` line below the first maneuver is refused, since it's `seen-in` that requires a
+condition. No condition may be called `introduced`, `success`, `failure`, `critical`, `unaided`,
+`prompted`, `assisted` or `note`, in a file or in `Curriculum.new`.
 
-```text
-conditions dark traffic rain
-
-maneuver mirrors
-  successes 2
-
-maneuver junction
-  successes 3
-  builds-on mirrors
-  seen-in traffic dark
-  lapse-days 90
-  lapse-failures 3
-```
-
-A **lesson log** is one learner's, with attempts in the order that they happened. A line has a date,
-a time and a maneuver, and then either `introduced`, or:
-- the outcome: `success`, `failure` or `critical`
-- the help: `unaided`, `prompted` (by word or gesture) or `assisted` (with the controls)
-- any conditions
-- optionally, the word `note` and then free text
-
-```text
-2027-01-04 09:00    mirrors introduced
-2027-01-04 09:10    mirrors success  prompted
-2027-01-04 09:10:40 mirrors success  unaided traffic rain  # seconds tell two in a minute apart
-2027-01-04 09:25    mirrors critical assisted traffic note pulled out, missed a cyclist
-```
-
+### Notes
 A **note** is the rest of its line, up to any comment. It's kept as written, less any spaces, tabs and
 commas at its ends, and it can't be empty. It doesn't change how the attempt counts, or whether two
 entries agree. But **an unaided success is refused if its note has the word `prompted`, `assisted`,
@@ -141,6 +211,7 @@ of the latest attempt at it that has one, leaving out ignored repeats:
   Latest note (2027-01-04 09:25): pulled out, missed a cyclist
 ```
 
+### Attempts that run on
 **An attempt has to begin its line.** Otherwise, joining two logs could hide one in a note or a comment,
 if the first log had no final line break. An attempt *starts* with a date, a time, any one word, and
 then `success`, `failure` or `critical`. A line of a log is refused if such a start comes after other
@@ -153,6 +224,7 @@ commas and a single `#` may come before it, so an entry can still be commented o
   that's commented out with `##`, or at the end of another entry's line.
 - It isn't applied to a curriculum, where whatever runs on from a comment is part of that comment.
 
+### Entries that clash
 An entry that clashes with one above it is refused with both lines, since either may be the mistake.
 If it's out of order, the other is the nearest attempt that was recorded, so never an introduction or
 an ignored repeat. If two entries disagree, it's the line where that observation was first entered.
@@ -163,8 +235,8 @@ skills: log.txt, line 5: line 2 says something else about this maneuver at this 
 ```
 
 ## The library
-Only src/main.stet reads or prints anything. Start from src/learner.stet, as this program does if you
-save it in src/:
+The library is laid out as a program, with its callers beside it in src/. Its main calls are in
+src/learner.stet. To try them, save this program as src/sam.stet, and run `stet run src/sam.stet`:
 
 ```stet
 import ./attempt { Attempt }
@@ -202,8 +274,18 @@ evidence, lapse and number of expired successes, and `Learner.waiting_for` and
 `Learner`: each of its steps has a `note`, and `Replay.latest_notes` gives each maneuver's latest.
 
 ## What's proved
-One maneuver is *beneath* another if the other builds on it, directly or through others.
+These are the guarantees that an instructor relies on most. They're proved of the library's standings,
+for any curriculum and any attempts, while the report that's written from them is
+[only tested](#where-the-proofs-stop).
+- **Independence takes evidence.** A learner is only independent at a maneuver with the school's number
+  of successes, which cover its conditions, and while they're independent at all that's beneath it.
+- **A success with help never counts,** and an observation that's entered twice never counts twice.
+- **A critical fault sets back its maneuver and those above it, and no others.** Only later successes
+  can earn them back.
+- **The school's limits are kept.** A maneuver lapses as soon as it meets one, and a success that has
+  expired never counts again.
 
+### The full list
 No `Curriculum` has a condition with one of the eight barred names, and `Curriculum.new` refuses
 nothing else.
 
@@ -296,3 +378,27 @@ on 100,000 maneuvers and on a log of 400,000 lines.
 
 Nothing can check that a log is true. An observation that's entered again with another time is taken
 as a new one.
+
+## Working on the code
+`stet test` runs the tests. A change has to pass `stet prove --thorough`, and then
+`stet test --thorough --scripts`. NOTES.md has the rules that must always hold.
+
+Start reading at src/skill.stet, and then src/learner.stet. `stet doc src/learner.stet --code` prints
+that file without its proofs or its functions' claims.
+
+| In src/ | What's there |
+|-|-|
+| attempt.stet, curriculum.stet | What an instructor saw, and what a school requires |
+| skill.stet, evidence.stet | One maneuver's standing, and how an attempt changes it |
+| learner.stet, learner_passes.stet | The library's calls, and their passes over all the skills |
+| practice.stet, day.stet | When each maneuver's days run out, and how days and times are written |
+| lines.stet, curriculum_file.stet, log_entry.stet | Reading the two files |
+| lesson_log.stet, report.stet | Replaying a log, and explaining it |
+| main.stet | The command, which is the only code that reads or prints anything |
+| terms/ | The terms that a module's claims use, in a file with that module's name |
+| lemmas/ | The lemmas that its proofs use, likewise |
+| *.tests, command/ | Each module's tests, and the command's by subject |
+| model*.tests | A slow model of the rules and the report, with random files to try it on |
+
+The terms and the model restate the rules on purpose. Don't merge them with the code that they check,
+or one slip could change both.

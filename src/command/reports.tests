@@ -67,6 +67,55 @@ test "the example's report" with scenarios {
   })
 }
 
+test "the example in README.md prints what it shows" with scenarios {
+  school_text = """
+    conditions dark traffic
+
+    maneuver mirrors
+      successes 2
+
+    maneuver junction
+      successes 2
+      builds-on mirrors
+      seen-in traffic
+
+    maneuver parking
+      successes 2
+    """
+  log_text = """
+    2027-01-04 09:00 mirrors  success  unaided
+    2027-01-04 09:10 mirrors  success  unaided
+    2027-01-04 09:20 junction success  unaided
+    2027-01-04 09:30 junction success  unaided traffic
+    2027-01-04 09:40 parking  success  prompted
+    2027-01-04 09:50 parking  success  unaided
+    2027-01-04 10:00 parking  success  unaided
+    2027-01-05 10:00 mirrors  critical assisted traffic note missed a cyclist
+    """
+  stdout = """
+    Can do without help: parking
+
+    mirrors: introduced
+      Set back by the critical fault in mirrors on 2027-01-05 10:00
+      Successes that count: 0 (needs 2)
+      Successes that don't count: 2 lost to a critical fault
+      Latest note (2027-01-05 10:00): missed a cyclist
+
+    junction: practicing
+      Set back by the critical fault in mirrors on 2027-01-05 10:00
+      Waiting for: mirrors
+      Successes that count: 0 (needs 2)
+      Still to be seen in: traffic
+      Successes that don't count: 2 lost to a critical fault
+
+    parking: independent
+      Earned on 2027-01-04 10:00, with 2 successes
+      Successes that don't count: 1 with help
+
+    """
+  expect_answer(school_text, log_text, CommandResult { stdout })
+}
+
 test "help shows in the history and the report once a maneuver is earned" with scenarios {
   school_text = "maneuver mirrors\n  successes 2\n  lapse-failures 1\n"
   log_text = """
